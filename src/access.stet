@@ -1,6 +1,7 @@
 // Who is calling, and which rows they may reach.
 
 import json { Json }
+import server/http
 
 // In order of rank, since the library knows a role by its number. Each may do all that those
 // before it may.
@@ -20,3 +21,7 @@ pub table role_with_rank(rank: Int) -> Role {
 
 claim every role: Role { role_with_rank(role.rank()) == role }
 claim role_with_rank(first_manager_rank) == :manager
+
+// A handler's first parameter is one of these.
+pub type Person = http.SignedIn<Text>
+pub type Manager = http.Staff<Text>

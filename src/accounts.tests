@@ -1,5 +1,7 @@
-import server/scenarios
-import ./scene { password_of, try_login, with_server }
+import server/scenarios { anonymous, as_user, kill, start, wait }
+import ./scene {
+  account_path, hire, signed_in, manager, password_of, try_add_account, try_login, with_server,
+}
 
 with scenarios
 
@@ -9,5 +11,81 @@ test "the first manager signs in with the password from the settings, and no oth
     expect reply.status() == 200 and reply.text_at("role") == "manager"
     expect try_login("meg", "a wrong guess").status() == 401
     expect try_login("nobody", password_of("meg")).status() == 401
+  })
+}
+
+test "only a manager adds accounts" {
+  with_server(() => {
+    (oli, sue) = (hire("oli", "operator"), hire("sue", "supervisor"))
+    expect oli.get("/me").text_at("role") == "operator"
+    expect sue.get("/me").text_at("role") == "supervisor"
+    expect try_add_account(anonymous(), "eve", "operator").status() == 401
+    expect try_add_account(oli, "eve", "operator").status() == 403
+    expect try_add_account(sue, "eve", "operator").status() == 403
+    expect try_add_account(manager(), "OLI", "operator").status() == 409
+    expect manager().get("/accounts").int_at("accounts.size") == 3
+  })
+}
+
+test "signing out of the terminal leaves the tablet signed in" {
+  with_server(() => {
+    (terminal, tablet) = (hire("oli", "operator"), signed_in("oli"))
+    expect terminal.post("/logout", "").status() == 204
+    expect terminal.get("/me").status() == 401 and tablet.get("/me").status() == 200
+  })
+}
+
+test "a session outlasts a restart, and ends after 16 hours" {
+  with_server(() => {
+    oli = hire("oli", "operator")
+    kill()
+    wait(15h + 59m)
+    start([])
+    expect oli.get("/me").status() == 200
+    wait(2m)
+    expect oli.get("/me").status() == 401
+  })
+}
+
+test "a new role applies at once, and a disabled account is shut out until it's enabled" {
+  with_server(() => {
+    (meg, oli) = (manager(), hire("oli", "operator"))
+    path = account_path(oli)
+    expect meg.put("{path}/role", `{"role":"supervisor"}`).status() == 204
+    expect oli.get("/me").text_at("role") == "supervisor"
+
+    expect meg.put("{path}/disabled", `{"is_disabled":true}`).status() == 204
+    expect oli.get("/me").status() == 401
+    expect try_login("oli", password_of("oli")).status() == 403
+    expect meg.put("{path}/disabled", `{"is_disabled":false}`).status() == 204
+    expect signed_in("oli").get("/me").status() == 200
+  })
+}
+
+test "the first manager can disable another, but not the other way round" {
+  with_server(() => {
+    (meg, max) = (manager(), hire("max", "manager"))
+    expect max.put("{account_path(meg)}/disabled", `{"is_disabled":true}`).status() == 403
+    expect max.put("{account_path(meg)}/password", `{"password":"now it's mine"}`).status() == 403
+    expect meg.put("{account_path(max)}/disabled", `{"is_disabled":true}`).status() == 204
+  })
+}
+
+test "a new password ends the old one and its sessions" {
+  with_server(() => {
+    oli = hire("oli", "operator")
+    path = account_path(oli)
+    expect oli.put("/me/password", `{"old_password":"a guess","password":"floc and foam"}`).status()
+      == 403
+    changed =
+      oli.put("/me/password", `{"old_password":"the password of oli","password":"floc and foam"}`)
+    renewed = as_user("oli").with_login(changed)
+    expect oli.get("/me").status() == 401 and renewed.get("/me").status() == 200
+
+    expect manager().put("{path}/password", `{"password":"short"}`).status() == 400
+    expect manager().put("{path}/password", `{"password":"a fresh start"}`).status() == 204
+    expect renewed.get("/me").status() == 401
+    expect try_login("oli", "floc and foam").status() == 401
+    expect try_login("oli", "a fresh start").status() == 200
   })
 }

@@ -23,8 +23,21 @@ pub fn try_login(name: Str, password: Str) -> Reply {
   anonymous().post("/login", json.object().put("name", name).put("password", password).finish())
 }
 
-pub fn log_in(name: Str) -> TestClient {
+pub fn signed_in(name: Str) -> TestClient {
   as_user(name).with_login(try_login(name, password_of(name)))
 }
 
-pub fn manager() -> TestClient { log_in("meg") }
+pub fn manager() -> TestClient { signed_in("meg") }
+
+pub fn try_add_account(by: TestClient, name: Str, role: Str) -> Reply {
+  body = json.object().put("name", name).put("role", role).put("password", password_of(name))
+  by.post("/accounts", body.finish())
+}
+
+// Adds an account, and returns its owner, signed in.
+pub fn hire(name: Str, role: Str) -> TestClient {
+  expect try_add_account(manager(), name, role).status() == 201
+  signed_in(name)
+}
+
+pub fn account_path(person: TestClient) -> Text { "/accounts/{person.get("/me").text_at("id")}" }
