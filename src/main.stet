@@ -13,9 +13,11 @@ import server/session_sql
 import ./access { Role }
 import ./accounts
 import ./database
+import ./plant
 
 fn add_routes(edit router: http.Router<Text>) {
   accounts.add_routes(edit router)
+  plant.add_routes(edit router)
   router.health("/healthz", () => true)
 }
 
@@ -23,6 +25,7 @@ fn main() {
   system.private_file_modes()
   host = settings.host("HOST") else "127.0.0.1"
   port = settings.port("PORT") else 8080
+  schedule = plant.read_schedule()
   http_config = http.Config { max_body: 65_536, staff_role: Role.manager.rank() }
 
   // Check the settings first, since a migration can't be undone.
@@ -37,7 +40,9 @@ fn main() {
   session.bearer_only()
   account.reserve_hash_memory()
   cores.each(config.core_count(port), _ => {
-    with Db = opened, session.Sessions = session_sql.in_db() {
+    with Db = opened,
+        session.Sessions = session_sql.in_db(),
+        settings.Given = settings.give(schedule) {
       http.serve(host, port, http_config, accounts.identify, http.coded_errors, add_routes)
     }
   })

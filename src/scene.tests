@@ -1,5 +1,6 @@
 // Helpers for tests that run the real server beside an empty database, on a simulated network and
-// clock. The clock starts just after 09:00 UTC on Monday 2027-03-01.
+// clock. The clock starts just after 09:00 UTC on Monday 2027-03-01, which is 03:00 at the
+// plant, in the night shift.
 import json
 import keys { FakeKeys }
 import server/db { Schema }
@@ -9,7 +10,12 @@ import ./database
 import ./main
 
 pub fn with_server(scene: fn()) {
-  settings = ["MANAGER_NAME=meg", "MANAGER_PASSWORD={password_of("meg")}"]
+  settings = [
+    "MANAGER_NAME=meg",
+    "MANAGER_PASSWORD={password_of("meg")}",
+    "PLANT_TIME_ZONE=America/Chicago",
+    "SHIFTS=day=06:00,evening=14:00,night=22:00",
+  ]
 
   // The test database accepts any client, so its password is empty.
   with Keys, KeyChecks = FakeKeys.with_keys([("DATABASE_URL", "".bytes)]) {
