@@ -1,7 +1,11 @@
-// Who is calling, and which rows they may reach.
+// Who is calling, and which rows they may reach. Everyone at the plant reads the same bench sheet,
+// and each writes to it only under their own name.
 
 import json { Json }
+import sql
 import server/http
+import server/row_ids
+import server/tables
 
 // In order of rank, since the library knows a role by its number. Each may do all that those
 // before it may.
@@ -25,3 +29,17 @@ claim role_with_rank(first_manager_rank) == :manager
 // A handler's first parameter is one of these.
 pub type Person = http.SignedIn<Text>
 pub type Manager = http.Staff<Text>
+
+pub type Readings {}
+Readings is tables.Shared { name = "reading" }
+
+pub Readings is row_ids.Table {
+  Key = Int
+  fn column() -> row_ids.Column { Readings.whole().ids_in("id") }
+}
+
+pub fn readings() -> sql.Rows<Readings> { Readings.rows().read_only() }
+
+pub fn readings_by(person: Person) -> sql.Writable<Readings, sql.Everyone> {
+  Readings.rows().restrict_to("recorder_id = {person.id}")
+}

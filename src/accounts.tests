@@ -1,9 +1,10 @@
+import keys
 import server/scenarios { anonymous, as_user, kill, start, wait }
 import ./scene {
   account_path, hire, signed_in, manager, password_of, try_add_account, try_login, with_server,
 }
 
-with scenarios
+with scenarios, Keys, keys.KeyChecks = scene.database_keys()
 
 test "the first manager signs in with the password from the settings, and no other" {
   with_server(() => {

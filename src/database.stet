@@ -1,5 +1,6 @@
 // The tables.
 import server/db
+import server/db_rules
 import server/idempotency_sql
 import server/members_sql
 import server/session_sql
@@ -15,5 +16,25 @@ pub Migrations is db.Schema {
     members_sql.create_table,
     session_sql.create_table,
     idempotency_sql.create_table,
+    db.step(
+      "create_reading",
+      """
+        create table reading (
+          id bigserial primary key,
+          measure text not null,
+          minutes bigint check (minutes between 0 and 1440),
+          value numeric(11, 2) not null check (value between 0 and 100000000),
+          taken_at timestamptz not null,
+          day date not null,
+          shift text not null,
+          shift_date date not null,
+          recorder_id text not null references st_member,
+          recorded_at timestamptz not null,
+          check ((measure = 'settled_volume') = (minutes is not null)));
+        create index reading_by_day on reading (day)
+        """,
+    ),
+    db_rules.on_update("reading_is_never_altered", "reading", "false"),
+    db_rules.on_delete("reading_is_never_deleted", "reading", "false"),
   ]
 }

@@ -14,10 +14,12 @@ import ./access { Role }
 import ./accounts
 import ./database
 import ./plant
+import ./readings
 
 fn add_routes(edit router: http.Router<Text>) {
   accounts.add_routes(edit router)
   plant.add_routes(edit router)
+  readings.add_routes(edit router)
   router.health("/healthz", () => true)
 }
 

@@ -1,7 +1,8 @@
+import keys
 import server/scenarios { wait }
 import ./scene { manager, with_server }
 
-with scenarios
+with scenarios, Keys, keys.KeyChecks = scene.database_keys()
 
 test "the current shift follows the plant's clocks" {
   with_server(() => {

@@ -3,6 +3,7 @@
 // plant, in the night shift.
 import json
 import keys { FakeKeys }
+import sql
 import server/db { Schema }
 import server/scenarios { Reply, TestClient, anonymous, as_user }
 import server/test_db
@@ -16,12 +17,11 @@ pub fn with_server(scene: fn()) {
     "PLANT_TIME_ZONE=America/Chicago",
     "SHIFTS=day=06:00,evening=14:00,night=22:00",
   ]
-
-  // The test database accepts any client, so its password is empty.
-  with Keys, KeyChecks = FakeKeys.with_keys([("DATABASE_URL", "".bytes)]) {
-    test_db.run(main.main, database.Migrations.steps, settings: settings.map(s => s[..]), scene)
-  }
+  test_db.run(main.main, database.Migrations.steps, settings: settings.map(s => s[..]), scene)
 }
+
+// The test database accepts any client, so its password is empty.
+pub fn database_keys() -> FakeKeys { FakeKeys.with_keys([("DATABASE_URL", "".bytes)]) }
 
 pub fn password_of(name: Str) -> Text { "the password of {name}" }
 
@@ -47,3 +47,23 @@ pub fn hire(name: Str, role: Str) -> TestClient {
 }
 
 pub fn account_path(person: TestClient) -> Text { "/accounts/{person.get("/me").text_at("id")}" }
+
+// `at` is a time on the plant's clocks in winter, such as "2027-02-28T08:00".
+pub fn enter(by: TestClient, measure: Str, value: Str, at: Str) -> Reply {
+  by.post(
+    "/readings",
+    "\{\"measure\":\"{measure}\",\"value\":{value},\"taken_at\":\"{at}:00-06:00\"\}",
+  )
+}
+
+// Sends a statement straight to the database, as another program might.
+pub fn run_sql(statement: sql.Sql) {
+  with db.Pool = db.new_pool(), db.Db = test_db.of_scene() {
+    db.transaction(tx => tx.execute(db.unchecked(statement)))
+  }
+}
+
+pub fn breaks_rule(statement: sql.Sql, rule: Str) -> Bool {
+  run_sql(statement) catch e { return e.reason.contains(rule) }
+  false
+}

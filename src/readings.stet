@@ -1,0 +1,90 @@
+// Recording readings, and finding them again.
+import error
+import json { Json }
+import sql { Row }
+import time { Date }
+import server/db { Tx }
+import server/http { Created }
+import server/members_sql
+import server/row
+import server/row_ids { Id }
+import server/verbs { Verbs }
+import ./access { Person, Readings }
+import ./measures { Measure, Minutes, Value }
+import ./plant
+
+pub fn add_routes(edit router: http.Router<Text>) {
+  router.change("POST /readings", record)
+  router.query("GET /readings/:id", show)
+}
+
+// The day and the shift are stored, so that a new schedule doesn't rewrite the old sheets.
+pub data Reading is Json, Row {
+  id: Id<Readings>,
+  measure: Measure,
+  minutes: Minutes?,
+  value: Value,
+  taken_at: Moment,
+  day: Date,
+  shift: Text,
+  shift_date: Date,
+  recorded_by: Text,
+  recorded_at: Moment,
+}
+
+fn all_readings() -> sql.Rows<Reading> {
+  """
+    select reading.id, measure, minutes, value, taken_at, day, shift, shift_date,
+      recorder.name as recorded_by, recorded_at
+    from {access.readings()}
+    join {members_sql.member_names()} recorder on recorder.id = reading.recorder_id
+    """
+}
+
+pub fn find(edit tx: Tx, id: Int) -> Reading { error.found(tx.find<Reading>(all_readings(), id)) }
+
+fn show(_: Person, edit tx: Tx, id: Int) -> Reading { find(edit tx, id) }
+
+data NewReading is Json { measure: Measure, minutes: Minutes?, value: Value, taken_at: Moment? }
+
+// A tablet's clock may be a little ahead of the server's.
+const clock_tolerance = 5m
+
+// This is far more than people can enter by hand. It bounds the size of a month's sheet.
+const max_readings_a_day = 2_000
+
+// Returns when the sample was taken, or fails if the reading is impossible.
+fn NewReading.check(self, now: Moment) -> Moment {
+  if @value > @measure.most { fail invalid("value", "can't be over {@measure.most}") }
+  if (@measure == :settled_volume) != (@minutes is not none) {
+    fail invalid("minutes", "goes with a settled volume, and with nothing else")
+  }
+
+  taken_at = @taken_at else now - (@minutes else 0) * 1m
+  if taken_at > now + clock_tolerance { fail invalid("taken_at", "is in the future") }
+  if taken_at < Moment.epoch() { fail invalid("taken_at", "is before 1970") }
+  taken_at
+}
+
+fn invalid(field: Str, take reason: error.Sentence) -> error.Error {
+  error.with_field(error.bad_request(reason), field)
+}
+
+fn record(person: Person, edit tx: Tx, new: NewReading) -> Created<Reading> {
+  now = Clock.now()
+  taken_at = new.check(now)
+  (day, shift) = (plant.schedule().day_at(taken_at), plant.schedule().shift_at(taken_at))
+  count = row.required(tx.one<Int>("select count(*) from {access.readings()} where day = {day}"))
+  if count >= max_readings_a_day {
+    fail error.conflict("That day already has {max_readings_a_day} readings.", code: "day_full")
+  }
+
+  id = row.required(tx.execute_one<Int>("""
+    insert into {access.readings_by(person)}
+      (measure, minutes, value, taken_at, day, shift, shift_date, recorder_id, recorded_at)
+    values
+      ({new.measure}, {new.minutes}, {new.value}, {taken_at}, {day}, {shift.name}, {shift.date}, {person.id}, {now})
+    returning id
+    """))
+  Created(find(edit tx, id))
+}

@@ -1,0 +1,107 @@
+import keys
+import tasks
+import server/scenarios { anonymous, kill, start }
+import server/test_db
+import ./scene { breaks_rule, run_sql, enter, hire, manager, with_server }
+
+with scenarios, Keys, keys.KeyChecks = scene.database_keys()
+
+test "a reading has its recorder's name, and outlasts a kill" {
+  with_server(() => {
+    oli = hire("oli", "operator")
+    body = `{"measure":"mixed_liquor_solids","value":2450.5}`
+    expect anonymous().post("/readings", body).status() == 401
+    added = oli.post("/readings", body)
+    expect added.status() == 201 and added.json_at("value") == "2450.50"
+    expect added.text_at("recorded_by") == "oli" and added.is_time_near("taken_at", 0s)
+
+    kill()
+    start([])
+    expect oli.get("/readings/{added.int_at("id")}").body == added.body
+    expect oli.get("/readings/999").status() == 404
+  })
+}
+
+test "a reading is filed under the day and the shift in which it was taken" {
+  with_server(() => {
+    meg = manager()
+    for (at, filed) in [
+      ("2027-02-27T21:59", "2027-02-27 evening 2027-02-27"),
+      ("2027-02-27T22:00", "2027-02-27 night 2027-02-27"),
+      ("2027-02-28T00:00", "2027-02-28 night 2027-02-27"),
+      ("2027-02-28T06:00", "2027-02-28 day 2027-02-28"),
+    ] {
+      reply = enter(meg, "influent_flow", "12000", at)
+      expect ["day", "shift", "shift_date"].map(field => reply.text_at(field)).join(" ") == filed
+    }
+  })
+}
+
+test "a settled volume dates from when its sample was poured" {
+  with_server(() => {
+    added = manager().post("/readings", `{"measure":"settled_volume","minutes":30,"value":280}`)
+    expect added.is_time_near("taken_at", -30m)
+  })
+}
+
+test "an impossible reading is refused, and its field is named" {
+  with_server(() => {
+    meg = manager()
+    for (body, field) in [
+      (`{"measure":"ph","value":7}`, "measure"),
+      (`{"measure":"waste_flow","value":-0.01}`, "value"),
+      (`{"measure":"waste_flow","value":0.001}`, "value"),
+      (`{"measure":"waste_flow","value":1e30}`, "value"),
+      (`{"measure":"settled_volume","minutes":30,"value":1000.01}`, "value"),
+      (`{"measure":"settled_volume","value":280}`, "minutes"),
+      (`{"measure":"settled_volume","minutes":-5,"value":280}`, "minutes"),
+      (`{"measure":"waste_flow","minutes":30,"value":280}`, "minutes"),
+      (`{"measure":"waste_flow","value":1,"taken_at":"2027-03-01T09:06:00Z"}`, "taken_at"),
+      (`{"measure":"waste_flow","value":1,"taken_at":"9999-12-31T23:59:59Z"}`, "taken_at"),
+      (`{"measure":"waste_flow","value":1,"taken_at":"0000-01-01T00:00:00Z"}`, "taken_at"),
+    ] {
+      reply = meg.post("/readings", body)
+      expect reply.status() == 400 and reply.text_at("field") == field
+    }
+
+    expect test_db.rows("select id from reading").is_empty()
+    expect enter(meg, "waste_flow", "100000000", "2027-03-01T03:04").status() == 201
+    expect enter(meg, "waste_flow", "0", "1969-12-31T18:00").status() == 201
+  })
+}
+
+test "a tablet that loses the reply and tries again records one reading" {
+  with_server(() => {
+    tablet = manager().with_header("idempotency-key", "k")
+    _ = simulate(only: [:lost_reply], () => enter(tablet, "waste_flow", "150", "2027-02-28T08:00"))
+    expect enter(tablet, "waste_flow", "150", "2027-02-28T08:00").status() == 201
+    expect test_db.rows("select id from reading").size == 1
+  })
+}
+
+test "several people can record at once, and together can't overfill a day" {
+  with_server(() => {
+    crew = [hire("oli", "operator"), hire("pat", "operator"), hire("sue", "supervisor")]
+    all_enter =
+      tasks.map_index(3, i => enter(crew[i], "waste_flow", "1", "2027-02-28T08:00").status())
+    expect all_enter == [201, 201, 201]
+
+    run_sql("""
+      insert into reading (measure, value, taken_at, day, shift, shift_date, recorder_id, recorded_at)
+      select measure, value, taken_at, day, shift, shift_date, recorder_id, recorded_at
+      from (select * from reading limit 1) first, generate_series(4, 1999)
+      """)
+    one_enters =
+      tasks.map_index(3, i => enter(crew[i], "waste_flow", "1", "2027-02-28T09:00").status())
+    expect one_enters.sorted() == [201, 409, 409]
+    expect enter(crew[0], "waste_flow", "1", "2027-02-27T09:00").status() == 201
+  })
+}
+
+test "the database refuses to alter or delete a reading" {
+  with_server(() => {
+    _ = enter(manager(), "waste_flow", "150", "2027-02-28T08:00")
+    expect breaks_rule("update reading set value = 1", "reading_is_never_altered")
+    expect breaks_rule("delete from reading", "reading_is_never_deleted")
+  })
+}
