@@ -1,6 +1,7 @@
 // Who is calling, and which rows they may reach. Everyone at the plant reads the same bench sheet,
 // and each writes to it only under their own name.
 
+import error
 import json { Json }
 import sql
 import server/http
@@ -42,4 +43,18 @@ pub fn readings() -> sql.Rows<Readings> { Readings.rows().read_only() }
 
 pub fn readings_by(person: Person) -> sql.Writable<Readings, sql.Everyone> {
   Readings.rows().restrict_to("recorder_id = {person.id}")
+}
+
+pub type Voidings {}
+Voidings is tables.Shared { name = "voiding" }
+
+pub fn voidings() -> sql.Rows<Voidings> { Voidings.rows().read_only() }
+
+// An operator may void their own readings, and a supervisor anyone's.
+pub fn voidings_by(person: Person, recorder_id: Str) -> sql.Writable<Voidings, sql.Everyone> {
+  if person.id != recorder_id and person.role < Role.supervisor.rank() {
+    fail error.forbidden("Only a supervisor can void someone else's reading.")
+  }
+
+  Voidings.rows().restrict_to("voider_id = {person.id}")
 }

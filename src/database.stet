@@ -36,5 +36,17 @@ pub Migrations is db.Schema {
     ),
     db_rules.on_update("reading_is_never_altered", "reading", "false"),
     db_rules.on_delete("reading_is_never_deleted", "reading", "false"),
+    db.step(
+      "create_voiding",
+      """
+        create table voiding (
+          reading_id bigint primary key references reading,
+          reason text not null,
+          voider_id text not null references st_member,
+          voided_at timestamptz not null)
+        """,
+    ),
+    db_rules.on_update("voiding_is_never_altered", "voiding", "false"),
+    db_rules.on_delete("voiding_is_never_deleted", "voiding", "false"),
   ]
 }

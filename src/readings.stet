@@ -1,4 +1,4 @@
-// Recording readings, and finding them again.
+// Recording and voiding readings, and finding them again.
 import error
 import json { Json }
 import sql { Row }
@@ -16,6 +16,7 @@ import ./plant
 pub fn add_routes(edit router: http.Router<Text>) {
   router.change("POST /readings", record)
   router.query("GET /readings/:id", show)
+  router.change("POST /readings/:id/void", void)
 }
 
 // The day and the shift are stored, so that a new schedule doesn't rewrite the old sheets.
@@ -30,14 +31,20 @@ pub data Reading is Json, Row {
   shift_date: Date,
   recorded_by: Text,
   recorded_at: Moment,
+  voided_by: Text?,
+  voided_at: Moment?,
+  void_reason: Text?,
 }
 
 fn all_readings() -> sql.Rows<Reading> {
   """
     select reading.id, measure, minutes, value, taken_at, day, shift, shift_date,
-      recorder.name as recorded_by, recorded_at
+      recorder.name as recorded_by, recorded_at,
+      voider.name as voided_by, voided_at, voiding.reason as void_reason
     from {access.readings()}
     join {members_sql.member_names()} recorder on recorder.id = reading.recorder_id
+    left join {access.voidings()} on voiding.reading_id = reading.id
+    left join {members_sql.member_names()} voider on voider.id = voiding.voider_id
     """
 }
 
@@ -87,4 +94,23 @@ fn record(person: Person, edit tx: Tx, new: NewReading) -> Created<Reading> {
     returning id
     """))
   Created(find(edit tx, id))
+}
+
+type Reason = Text where not it.is_blank() and it.char_count() <= 200, "needs 1 to 200 characters"
+data Voiding is Json { reason: Reason }
+
+// A wrong reading is struck out and not erased, as it would be on paper.
+fn void(person: Person, edit tx: Tx, id: Int, voiding: Voiding) -> Reading {
+  recorder_id =
+    error.found(tx.one<Text>("select recorder_id from {access.readings()} where id = {id}"))
+  added = tx.execute_and_count("""
+    insert into {access.voidings_by(person, recorder_id)} (reading_id, reason, voider_id, voided_at)
+    values ({id}, {voiding.reason}, {person.id}, {Clock.now()})
+    on conflict (reading_id) do nothing
+    """)
+  if added == 0 {
+    fail error.conflict("That reading is already void.", code: "already_void")
+  }
+
+  find(edit tx, id)
 }

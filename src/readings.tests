@@ -2,7 +2,7 @@ import keys
 import tasks
 import server/scenarios { anonymous, kill, start }
 import server/test_db
-import ./scene { breaks_rule, run_sql, enter, hire, manager, with_server }
+import ./scene { breaks_rule, run_sql, void_reading, enter, hire, manager, with_server }
 
 with scenarios, Keys, keys.KeyChecks = scene.database_keys()
 
@@ -98,10 +98,38 @@ test "several people can record at once, and together can't overfill a day" {
   })
 }
 
-test "the database refuses to alter or delete a reading" {
+test "an operator voids their own reading, and a supervisor anyone's" {
   with_server(() => {
-    _ = enter(manager(), "waste_flow", "150", "2027-02-28T08:00")
+    (oli, pat, sue) = (hire("oli", "operator"), hire("pat", "operator"), hire("sue", "supervisor"))
+    first = enter(oli, "waste_flow", "1500", "2027-02-28T08:00")
+    second = enter(oli, "waste_flow", "15", "2027-02-28T08:00")
+    expect void_reading(pat, first).status() == 403
+    expect void_reading(oli, first, " ").status() == 400
+    expect oli.post("/readings/999/void", `{"reason":"typo"}`).status() == 404
+
+    voided = void_reading(oli, first, "one zero too many")
+    expect voided.json_at("value") == "1500.00" and voided.text_at("voided_by") == "oli"
+    expect voided.text_at("void_reason") == "one zero too many"
+    expect void_reading(sue, second).text_at("voided_by") == "sue"
+  })
+}
+
+test "when two people void a reading at once, one of them is told that it's already void" {
+  with_server(() => {
+    crew = [hire("oli", "operator"), hire("sue", "supervisor")]
+    added = enter(crew[0], "waste_flow", "1500", "2027-02-28T08:00")
+    expect tasks.map_index(2, i => void_reading(crew[i], added).status()).sorted() == [200, 409]
+  })
+}
+
+test "the database refuses to alter or delete a reading or its voiding" {
+  with_server(() => {
+    meg = manager()
+    added = enter(meg, "waste_flow", "150", "2027-02-28T08:00")
     expect breaks_rule("update reading set value = 1", "reading_is_never_altered")
     expect breaks_rule("delete from reading", "reading_is_never_deleted")
+    expect void_reading(meg, added).status() == 200
+    expect breaks_rule("update voiding set reason = 'none'", "voiding_is_never_altered")
+    expect breaks_rule("delete from voiding", "voiding_is_never_deleted")
   })
 }

@@ -56,6 +56,10 @@ pub fn enter(by: TestClient, measure: Str, value: Str, at: Str) -> Reply {
   )
 }
 
+pub fn void_reading(by: TestClient, added: Reply, reason: Str = "a typo") -> Reply {
+  by.post("/readings/{added.int_at("id")}/void", json.object().put("reason", reason).finish())
+}
+
 // Sends a statement straight to the database, as another program might.
 pub fn run_sql(statement: sql.Sql) {
   with db.Pool = db.new_pool(), db.Db = test_db.of_scene() {
