@@ -12,6 +12,7 @@ import server/session
 import server/session_sql
 import ./access { Role }
 import ./accounts
+import ./bench_sheet
 import ./database
 import ./plant
 import ./readings
@@ -20,6 +21,7 @@ fn add_routes(edit router: http.Router<Text>) {
   accounts.add_routes(edit router)
   plant.add_routes(edit router)
   readings.add_routes(edit router)
+  bench_sheet.add_routes(edit router)
   router.health("/healthz", () => true)
 }
 

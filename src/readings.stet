@@ -36,6 +36,11 @@ pub data Reading is Json, Row {
   void_reason: Text?,
 }
 
+// A voided reading is still shown, but nothing is worked out from it.
+pub fn Reading.counts_as(self, measure: Measure) -> Bool {
+  @measure == measure and @voided_at is none
+}
+
 fn all_readings() -> sql.Rows<Reading> {
   """
     select reading.id, measure, minutes, value, taken_at, day, shift, shift_date,
@@ -49,6 +54,12 @@ fn all_readings() -> sql.Rows<Reading> {
 }
 
 pub fn find(edit tx: Tx, id: Int) -> Reading { error.found(tx.find<Reading>(all_readings(), id)) }
+
+pub fn of_day(edit tx: Tx, day: Date) -> List<Reading> {
+  tx.all<Reading>(
+    "select * from {all_readings().where("day = {day}")} found order by taken_at, minutes, id"
+  )
+}
 
 fn show(_: Person, edit tx: Tx, id: Int) -> Reading { find(edit tx, id) }
 

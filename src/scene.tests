@@ -56,6 +56,11 @@ pub fn enter(by: TestClient, measure: Str, value: Str, at: Str) -> Reply {
   )
 }
 
+pub fn enter_settled(by: TestClient, minutes: Int, value: Int, at: Str) -> Reply {
+  body = json.object().put("measure", "settled_volume").put("minutes", minutes).put("value", value)
+  by.post("/readings", body.put("taken_at", "{at}:00-06:00").finish())
+}
+
 pub fn void_reading(by: TestClient, added: Reply, reason: Str = "a typo") -> Reply {
   by.post("/readings/{added.int_at("id")}/void", json.object().put("reason", reason).finish())
 }
