@@ -16,7 +16,7 @@ pub table Measure     | unit: Str | most: Amount {
   influent_flow       | "m3/d"    | 100_000_000
   return_flow         | "m3/d"    | 100_000_000
   waste_flow          | "m3/d"    | 100_000_000
-  aeration_volume     | "m3"      | 100_000_000
+  aeration_volume     | "m3"      | 10_000_000
 }
 
 pub Measure is Json

@@ -1,0 +1,124 @@
+// The sludge age: the solids under aeration, over the solids that leave the system in a day.
+import json { Json }
+import ./measures { Amount, Measure, Value }
+import ./readings { Reading }
+
+// A day's mean of each measure that was read that day, and the aeration volume as the day ended.
+pub data Figures is Json {
+  mixed_liquor_solids: Value? = none,
+  return_solids: Value? = none,
+  waste_solids: Value? = none,
+  effluent_solids: Value? = none,
+  influent_flow: Value? = none,
+  return_flow: Value? = none,
+  waste_flow: Value? = none,
+  aeration_volume: Value? = none,
+}
+
+pub fn Figures.of(of_day: [Reading], aeration_volume: Value?) -> Figures {
+  Figures {
+    mixed_liquor_solids: mean(of_day, :mixed_liquor_solids),
+    return_solids: mean(of_day, :return_solids),
+    waste_solids: mean(of_day, :waste_solids),
+    effluent_solids: mean(of_day, :effluent_solids),
+    influent_flow: mean(of_day, :influent_flow),
+    return_flow: mean(of_day, :return_flow),
+    waste_flow: mean(of_day, :waste_flow),
+    aeration_volume,
+  }
+}
+
+spec fn has_only_zeros(of_day: [Reading], measure: Measure) -> Bool {
+  every reading in of_day {
+    if reading.measure == measure and reading.voided_at is none { reading.value == 0 }
+  }
+}
+
+// This is rounded to the hundredths that are shown, so that anyone can check the age from them.
+fn mean(of_day: [Reading], measure: Measure) -> Value? {
+  claim if has_only_zeros(of_day, measure) { result is none or result == 0 }
+
+  var total: Amount = 0, count = 0
+  for reading in of_day {
+    if not reading.counts_as(measure) { continue }
+    total += reading.value
+    count += 1
+  }
+
+  if count == 0 { none } else { total.div(count, :half_up) }
+}
+
+pub type Days = Decimal(1)
+
+// Without a reading of the effluent's solids, only the waste is counted.
+pub data Known { days: Days, counts_effluent: Bool }
+
+pub type Reason = no_solids_left | missing_reading
+pub data Unknown { reason: Reason, missing: Measure? = none }
+
+pub type SludgeAge = known(Known) | unknown(Unknown)
+pub SludgeAge is Json { tag = :member("status") }
+
+// These amounts are in ten-thousandths of a gram, since mg/L × m3 is grams.
+spec fn grams_held(figures: Figures) -> Int {
+  (figures.aeration_volume else 0).units * (figures.mixed_liquor_solids else 0).units
+}
+
+spec fn grams_leaving(figures: Figures) -> Int {
+  waste_flow = (figures.waste_flow else 0).units
+  effluent_flow = max((figures.influent_flow else 0).units - waste_flow, 0)
+  waste_flow * (figures.waste_solids else 0).units
+    + effluent_flow * (figures.effluent_solids else 0).units
+}
+
+spec fn is_complete(figures: Figures) -> Bool {
+  figures.aeration_volume is not none
+    and figures.mixed_liquor_solids is not none
+    and figures.waste_flow is not none
+    and (figures.waste_solids is not none or figures.waste_flow == 0)
+    and (figures.influent_flow is not none or figures.effluent_solids is none)
+}
+
+pub fn Figures.sludge_age(self) -> SludgeAge {
+  claim (result is :known(_)) == (is_complete(self) and grams_leaving(self) > 0)
+
+  // The age is the nearest tenth of a day, and a half goes up.
+  claim if result is :known(age) {
+    (2 * age.days.units - 1) * grams_leaving(self)
+      <= 20 * grams_held(self)
+      < (2 * age.days.units + 1) * grams_leaving(self)
+  }
+
+  waste_flow = @waste_flow else return lacks(:waste_flow)
+  var leaving: i128 = 0
+  if waste_flow > 0 {
+    leaving += mass(waste_flow, @waste_solids else return lacks(:waste_solids))
+  }
+
+  if @effluent_solids is some(effluent_solids) {
+    // What comes in and isn't wasted goes over the weirs. While the tanks are drawn down, none
+    // does.
+    influent_flow = @influent_flow else return lacks(:influent_flow)
+    if influent_flow > waste_flow { leaving += mass(influent_flow - waste_flow, effluent_solids) }
+  }
+
+  if leaving == 0 { return :unknown(Unknown { reason: :no_solids_left }) }
+
+  solids = @mixed_liquor_solids else return lacks(:mixed_liquor_solids)
+  held = mass(@aeration_volume else return lacks(:aeration_volume), solids)
+  tenths = (20 * held + leaving) / (2 * leaving)
+  :known(Known { days: Days.units(Int(tenths)), counts_effluent: @effluent_solids is not none })
+}
+
+fn mass(volume: Value, solids: Value) -> i128 { i128(volume.units) * i128(solids.units) }
+
+fn lacks(measure: Measure) -> SludgeAge {
+  :unknown(Unknown { reason: :missing_reading, missing: measure })
+}
+
+// If the day's readings show no solids going out by either way, no age is given.
+pub proof fn no_age_without_outflow(of_day: [Reading], aeration_volume: Value?) {
+  require has_only_zeros(of_day, :waste_flow) or has_only_zeros(of_day, :waste_solids)
+  require has_only_zeros(of_day, :influent_flow) or has_only_zeros(of_day, :effluent_solids)
+  claim Figures.of(of_day, aeration_volume).sludge_age() is :unknown(_)
+}
