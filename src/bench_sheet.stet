@@ -1,15 +1,22 @@
 // What the service works out from the readings. None of it is stored, so it always follows the
 // latest corrections.
 import error
+import format
+import json { Json }
+import time { Date }
 import server/db { Tx }
 import server/http
 import server/verbs { Verbs }
 import ./access { Person }
-import ./readings
+import ./plant
+import ./readings { Reading }
+import ./sludge_age { Figures, SludgeAge }
 import ./volume_index { VolumeIndex }
 
 pub fn add_routes(edit router: http.Router<Text>) {
   router.query("GET /readings/:id/volume-index", show_volume_index)
+  router.query("GET /days/:day", show_day)
+  router.query("GET /trend", show_trend)
 }
 
 fn show_volume_index(_: Person, edit tx: Tx, id: Int) -> VolumeIndex {
@@ -25,4 +32,39 @@ fn show_volume_index(_: Person, edit tx: Tx, id: Int) -> VolumeIndex {
   index = volume_index.of_reading(settled, readings.of_day(edit tx, settled.day))
   if index.refused is some(refusal) { fail error.new(422, refusal.sentence, code: "{refusal}") }
   index
+}
+
+pub data Summary is Json {
+  day: Date,
+  figures: Figures,
+  volume_indexes: List<VolumeIndex>,
+  sludge_age: SludgeAge,
+}
+
+pub data DaySheet is Json { summary: format.Flat<Summary>, readings: List<Reading> }
+
+pub fn of_day(edit tx: Tx, day: Date) -> DaySheet {
+  found = readings.of_day(edit tx, day)
+  figures = Figures.of(found, readings.aeration_volume_on(edit tx, day))
+  volume_indexes =
+    found.filter(volume_index.has_index).map(settled => volume_index.of_reading(settled, found))
+  summary = Summary { day, figures, volume_indexes, sludge_age: figures.sludge_age() }
+  DaySheet { summary: format.Flat(summary), readings: found }
+}
+
+// Postgres has no year 0, and no reading is nearly as old as this.
+pub const first_year = 1900
+type Day = Date where it.year >= first_year
+
+fn show_day(_: Person, edit tx: Tx, day: Day) -> DaySheet { of_day(edit tx, day) }
+
+// A trend is at most a quarter long, and ends today unless it has a `to`.
+type TrendDays = Int where 1 <= it <= 92
+data Span is http.Query { days: TrendDays = 14, to: Day? = none }
+data Trend is Json { days: List<Summary> }
+
+fn show_trend(_: Person, edit tx: Tx, span: Span) -> Trend {
+  last = span.to else plant.schedule().day_at(Clock.now())
+  first = last.plus_days(1 - span.days) else panic("a Day is long after the year 0")
+  Trend { days: first.through(last).map(day => of_day(edit tx, day).summary.value) }
 }

@@ -1,6 +1,6 @@
 import keys
 import server/scenarios { Reply, TestClient }
-import ./scene { enter, enter_settled, manager, void_reading, with_server }
+import ./scene { enter, enter_settled, enter_usual_day, hire, manager, void_reading, with_server }
 
 with scenarios, keys.Keys, keys.KeyChecks = scene.database_keys()
 
@@ -54,6 +54,81 @@ test "only a 30-minute settled volume that isn't void has an index" {
     voided = void_reading(meg, enter_settled(meg, 30, 300, "2027-02-28T08:00"))
     for reading in [solids, early, voided] {
       expect index_of(meg, reading).text_at("error") == "has_no_index"
+    }
+  })
+}
+
+test "a day's sheet has its readings in order, and works from the means of those that aren't void" {
+  with_server(() => {
+    meg = manager()
+    enter_usual_day(meg, "2027-02-28")
+    expect meg.get("/days/2027-02-28").json_at("sludge_age.days") == "10.0"
+
+    _ = enter(meg, "waste_flow", "0", "2027-02-28T00:00")
+    _ = enter(meg, "waste_flow", "100", "2027-02-28T23:59")
+    _ = void_reading(meg, enter(meg, "waste_flow", "9999", "2027-02-28T12:00"))
+    _ = enter(meg, "waste_flow", "9999", "2027-03-01T00:00")
+    sheet = meg.get("/days/2027-02-28")
+    expect sheet.int_at("readings.size") == 10 and sheet.json_at("readings.0.value") == "0.00"
+    expect sheet.json_at("figures.waste_flow") == "66.67"
+    expect sheet.json_at("sludge_age.days") == "13.6"
+    expect sheet.int_at("volume_indexes.0.ml_per_g") == 120
+  })
+}
+
+test "the sludge age is unknown on a day when no solids left" {
+  with_server(() => {
+    meg = manager()
+    enter_usual_day(meg, "2027-02-27")
+    for (measure, value) in [
+      ("mixed_liquor_solids", "2500"),
+      ("waste_solids", "8000"),
+      ("waste_flow", "0"),
+    ] {
+      _ = enter(meg, measure, value, "2027-02-28T08:00")
+    }
+
+    expect meg.get("/days/2027-02-28").json_at("sludge_age")
+      == `{"status":"unknown","reason":"no_solids_left"}`
+  })
+}
+
+test "the aeration volume carries over until a new one, which leaves the earlier days alone" {
+  with_server(() => {
+    meg = manager()
+    _ = enter(meg, "aeration_volume", "3000", "2027-02-27T16:00")
+    _ = enter(meg, "aeration_volume", "3500", "2027-02-27T08:00")
+    _ = enter(meg, "aeration_volume", "4000", "2026-06-01T08:00")
+    _ = void_reading(meg, enter(meg, "aeration_volume", "30", "2027-02-28T08:00"))
+    trend = meg.get("/trend?days=3&to=2027-02-28")
+    volumes = [0, 1, 2].map(i => trend.json_at("days.{i}.figures.aeration_volume"))
+    expect volumes == ["4000.00", "3000.00", "3000.00"]
+  })
+}
+
+test "the next crew sees the last two weeks, with the days that lack readings" {
+  with_server(() => {
+    enter_usual_day(hire("oli", "operator"), "2027-02-28")
+    trend = hire("pat", "operator").get("/trend")
+    expect trend.int_at("days.size") == 14 and trend.text_at("days.13.day") == "2027-03-01"
+    expect trend.text_at("days.13.sludge_age.reason") == "missing_reading"
+    expect trend.json_at("days.12.sludge_age.days") == "10.0"
+    expect trend.int_at("days.12.volume_indexes.0.ml_per_g") == 120
+    expect trend.text_at("days.12.volume_indexes.0.shift") == "day"
+  })
+}
+
+test "days and spans at the ends of the calendar are empty or refused" {
+  with_server(() => {
+    meg = manager()
+    for day in ["1900-01-01", "9999-12-31"] {
+      expect meg.get("/days/{day}").int_at("readings.size") == 0
+    }
+
+    for day in ["0000-01-01", "2027-02-29"] { expect meg.get("/days/{day}").status() == 404 }
+    expect meg.get("/trend?days=92&to=1900-01-01").int_at("days.size") == 92
+    for query in ["days=0", "days=93", "to=0000-01-05", "to=soon"] {
+      expect meg.get("/trend?{query}").status() == 400
     }
   })
 }

@@ -48,5 +48,9 @@ pub Migrations is db.Schema {
     ),
     db_rules.on_update("voiding_is_never_altered", "voiding", "false"),
     db_rules.on_delete("voiding_is_never_deleted", "voiding", "false"),
+    db.step(
+      "index_aeration_volumes",
+      "create index aeration_volume_by_day on reading (day) where measure = 'aeration_volume'",
+    ),
   ]
 }

@@ -61,6 +61,15 @@ pub fn of_day(edit tx: Tx, day: Date) -> List<Reading> {
   )
 }
 
+// The aeration volume is only recorded when a tank goes into or out of service, so it carries over.
+pub fn aeration_volume_on(edit tx: Tx, day: Date) -> Value? {
+  tx.one<Value>("""
+    select value from {all_readings()} found
+    where measure = 'aeration_volume' and voided_at is null and day <= {day}
+    order by day desc, taken_at desc, id desc limit 1
+    """)
+}
+
 fn show(_: Person, edit tx: Tx, id: Int) -> Reading { find(edit tx, id) }
 
 data NewReading is Json { measure: Measure, minutes: Minutes?, value: Value, taken_at: Moment? }

@@ -61,6 +61,21 @@ pub fn enter_settled(by: TestClient, minutes: Int, value: Int, at: Str) -> Reply
   by.post("/readings", body.put("taken_at", "{at}:00-06:00").finish())
 }
 
+// These give an index of 120 and a sludge age of 10 days.
+pub fn enter_usual_day(by: TestClient, day: Str) {
+  expect enter_settled(by, 30, 300, "{day}T08:00").status() == 201
+  for (measure, value) in [
+    ("aeration_volume", "4000"),
+    ("mixed_liquor_solids", "2500"),
+    ("waste_solids", "8000"),
+    ("effluent_solids", "10"),
+    ("influent_flow", "20100"),
+    ("waste_flow", "100"),
+  ] {
+    expect enter(by, measure, value, "{day}T08:00").status() == 201
+  }
+}
+
 pub fn void_reading(by: TestClient, added: Reply, reason: Str = "a typo") -> Reply {
   by.post("/readings/{added.int_at("id")}/void", json.object().put("reason", reason).finish())
 }

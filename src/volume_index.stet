@@ -15,6 +15,8 @@ pub Refusal is Json
 
 // Exactly one of `ml_per_g` and `refused` is there.
 pub data VolumeIndex is Json {
+  taken_at: Moment,
+  shift: Text,
   settled_volume_id: Id<Readings>,
   solids_id: Id<Readings>? = none,
   ml_per_g: Int? = none,
@@ -72,15 +74,17 @@ pub fn of_reading(settled: Reading, of_day: [Reading]) -> VolumeIndex {
     }
   }
 
+  blank = VolumeIndex {
+    taken_at: settled.taken_at,
+    shift: settled.shift,
+    settled_volume_id: settled.id,
+  }
+
   solids = of_day
       .filter(reading => reading.counts_as(:mixed_liquor_solids))
       .max_by(reading => (-(reading.taken_at - settled.taken_at).micros().abs(), reading.id.value))
-    else return VolumeIndex { settled_volume_id: settled.id, refused: :no_solids_reading }
-  ml_per_g = compute(settled.value, solids.value) else return VolumeIndex {
-    settled_volume_id: settled.id,
-    solids_id: solids.id,
-    refused: :zero_solids,
-  }
-
-  VolumeIndex { settled_volume_id: settled.id, solids_id: solids.id, ml_per_g }
+    else return VolumeIndex { ..blank, refused: :no_solids_reading }
+  ml_per_g = compute(settled.value, solids.value)
+    else return VolumeIndex { ..blank, solids_id: solids.id, refused: :zero_solids }
+  VolumeIndex { ..blank, solids_id: solids.id, ml_per_g }
 }
