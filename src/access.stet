@@ -7,6 +7,7 @@ import sql
 import server/http
 import server/row_ids
 import server/tables
+import server/verbs
 
 // In order of rank, since the library knows a role by its number. Each may do all that those
 // before it may.
@@ -14,6 +15,10 @@ pub type Role = operator | supervisor | manager
 pub Role is Json
 
 pub fn Role.rank(self) -> Int { Int(self) }
+
+// A type needs this as a plain number.
+pub const supervisor_rank = 1
+claim supervisor_rank == Role.supervisor.rank()
 
 // The first manager outranks the others, and so can disable them or reset their passwords.
 pub const first_manager_rank = Role.manager.rank() + 1
@@ -29,6 +34,7 @@ claim role_with_rank(first_manager_rank) == :manager
 
 // A handler's first parameter is one of these.
 pub type Person = http.SignedIn<Text>
+pub type Supervisor = verbs.HasRole<Text, supervisor_rank>
 pub type Manager = http.Staff<Text>
 
 pub type Readings {}
@@ -52,9 +58,23 @@ pub fn voidings() -> sql.Rows<Voidings> { Voidings.rows().read_only() }
 
 // An operator may void their own readings, and a supervisor anyone's.
 pub fn voidings_by(person: Person, recorder_id: Str) -> sql.Writable<Voidings, sql.Everyone> {
-  if person.id != recorder_id and person.role < Role.supervisor.rank() {
+  if person.id != recorder_id and person.role < supervisor_rank {
     fail error.forbidden("Only a supervisor can void someone else's reading.")
   }
 
   Voidings.rows().restrict_to("voider_id = {person.id}")
+}
+
+pub type Orders {}
+Orders is tables.Shared { name = "wasting_order" }
+
+pub Orders is row_ids.Table {
+  Key = Int
+  fn column() -> row_ids.Column { Orders.whole().ids_in("id") }
+}
+
+pub fn orders() -> sql.Rows<Orders> { Orders.rows().read_only() }
+
+pub fn orders_by(supervisor: Supervisor) -> sql.Writable<Orders, sql.Everyone> {
+  Orders.rows().restrict_to("issuer_id = {supervisor.caller.id}")
 }

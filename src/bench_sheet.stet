@@ -8,6 +8,7 @@ import server/db { Tx }
 import server/http
 import server/verbs { Verbs }
 import ./access { Person }
+import ./orders { Order }
 import ./plant
 import ./readings { Reading }
 import ./sludge_age { Figures, SludgeAge }
@@ -41,7 +42,11 @@ pub data Summary is Json {
   sludge_age: SludgeAge,
 }
 
-pub data DaySheet is Json { summary: format.Flat<Summary>, readings: List<Reading> }
+pub data DaySheet is Json {
+  summary: format.Flat<Summary>,
+  readings: List<Reading>,
+  wasting_orders: List<Order>,
+}
 
 pub fn of_day(edit tx: Tx, day: Date) -> DaySheet {
   found = readings.of_day(edit tx, day)
@@ -49,7 +54,11 @@ pub fn of_day(edit tx: Tx, day: Date) -> DaySheet {
   volume_indexes =
     found.filter(volume_index.has_index).map(settled => volume_index.of_reading(settled, found))
   summary = Summary { day, figures, volume_indexes, sludge_age: figures.sludge_age() }
-  DaySheet { summary: format.Flat(summary), readings: found }
+  DaySheet {
+    summary: format.Flat(summary),
+    readings: found,
+    wasting_orders: orders.of_day(edit tx, day),
+  }
 }
 
 // Postgres has no year 0, and no reading is nearly as old as this.

@@ -52,5 +52,23 @@ pub Migrations is db.Schema {
       "index_aeration_volumes",
       "create index aeration_volume_by_day on reading (day) where measure = 'aeration_volume'",
     ),
+    db.step(
+      "create_wasting_order",
+      """
+        create table wasting_order (
+          id bigserial primary key,
+          rate numeric(11, 2) not null check (rate between 0 and 100000000),
+          issuer_id text not null references st_member,
+          issued_at timestamptz not null,
+          expires_at timestamptz not null check (expires_at > issued_at),
+          day date not null,
+          shift text not null,
+          shift_date date not null);
+        create index wasting_order_by_day on wasting_order (day);
+        create index wasting_order_by_issue on wasting_order (issued_at, id)
+        """,
+    ),
+    db_rules.on_update("order_is_never_altered", "wasting_order", "false"),
+    db_rules.on_delete("order_is_never_deleted", "wasting_order", "false"),
   ]
 }

@@ -14,6 +14,7 @@ import ./access { Role }
 import ./accounts
 import ./bench_sheet
 import ./database
+import ./orders
 import ./plant
 import ./readings
 
@@ -21,6 +22,7 @@ fn add_routes(edit router: http.Router<Text>) {
   accounts.add_routes(edit router)
   plant.add_routes(edit router)
   readings.add_routes(edit router)
+  orders.add_routes(edit router)
   bench_sheet.add_routes(edit router)
   router.health("/healthz", () => true)
 }

@@ -57,7 +57,7 @@ pub fn find(edit tx: Tx, id: Int) -> Reading { error.found(tx.find<Reading>(all_
 
 pub fn of_day(edit tx: Tx, day: Date) -> List<Reading> {
   tx.all<Reading>(
-    "select * from {all_readings().where("day = {day}")} found order by taken_at, minutes, id"
+    "select * from {all_readings()} found where day = {day} order by taken_at, minutes, id"
   )
 }
 

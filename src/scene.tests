@@ -80,6 +80,10 @@ pub fn void_reading(by: TestClient, added: Reply, reason: Str = "a typo") -> Rep
   by.post("/readings/{added.int_at("id")}/void", json.object().put("reason", reason).finish())
 }
 
+pub fn order_rate(by: TestClient, rate: Int) -> Reply {
+  by.post("/wasting-orders", json.object().put("rate", rate).finish())
+}
+
 // Sends a statement straight to the database, as another program might.
 pub fn run_sql(statement: sql.Sql) {
   with db.Pool = db.new_pool(), db.Db = test_db.of_scene() {

@@ -1,0 +1,100 @@
+// Wasting orders, which tell the crew what rate to pump until the shift changes.
+import json { Json }
+import sql { Row }
+import time { Date }
+import server/db { Tx }
+import server/http { Created }
+import server/members_sql
+import server/row
+import server/row_ids { Id }
+import server/verbs { Verbs }
+import ./access { Orders, Person, Supervisor }
+import ./measures { Value }
+import ./plant
+import ./shifts { Schedule, Shift }
+
+pub fn add_routes(edit router: http.Router<Text>) {
+  router.change("POST /wasting-orders", issue)
+  router.query("GET /wasting-orders/current", show_current)
+}
+
+// The rate is in m3/d, as the waste flow is.
+pub data Order is Json, Row {
+  id: Id<Orders>,
+  rate: Value,
+  issued_by: Text,
+  issued_at: Moment,
+  expires_at: Moment,
+  day: Date,
+  shift: Text,
+  shift_date: Date,
+}
+
+fn all_orders() -> sql.Rows<Order> {
+  """
+    select wasting_order.id, rate, issuer.name as issued_by, issued_at, expires_at,
+      day, shift, shift_date
+    from {access.orders()}
+    join {members_sql.member_names()} issuer on issuer.id = wasting_order.issuer_id
+    """
+}
+
+pub fn of_day(edit tx: Tx, day: Date) -> List<Order> {
+  tx.all<Order>("select * from {all_orders()} found where day = {day} order by issued_at, id")
+}
+
+data NewOrder is Json { rate: Value }
+
+fn issue(supervisor: Supervisor, edit tx: Tx, new: NewOrder) -> Created<Order> {
+  now = Clock.now()
+  (day, shift) = (plant.schedule().day_at(now), plant.schedule().shift_at(now))
+  id = row.required(tx.execute_one<Int>("""
+    insert into {access.orders_by(supervisor)}
+      (rate, issuer_id, issued_at, expires_at, day, shift, shift_date)
+    values
+      ({new.rate}, {supervisor.caller.id}, {now}, {shift.ends_at}, {day}, {shift.name}, {shift.date})
+    returning id
+    """))
+  Created(row.required(tx.find<Order>(all_orders(), id)))
+}
+
+// The latest order is either `in_force` or `expired`. Each is null otherwise.
+data Current { shift: Shift, in_force: Order? = none, expired: Order? = none }
+Current is Json { writes_null = true }
+
+// The expiry that was stored keeps a new schedule from extending an order. The schedule is asked as
+// well, in case a new one has brought the change forward.
+fn Current.at(now: Moment, latest: Order?, schedule: Schedule) -> Current {
+  claim (result.in_force is not none)
+    == (latest is some(order)
+      and order.issued_at <= now < order.expires_at
+      and now < schedule.shift_at(order.issued_at).ends_at)
+  claim if result.in_force is some(shown) {
+    latest is some(order)
+      and shown == Order { ..order, expires_at: shown.expires_at }
+      and now < shown.expires_at <= schedule.shift_at(order.issued_at).ends_at
+  }
+
+  shift = schedule.shift_at(now)
+  stored = latest else return Current { shift }
+  order = Order {
+    ..stored,
+    expires_at: min(stored.expires_at, schedule.shift_at(stored.issued_at).ends_at),
+  }
+
+  if now < order.issued_at { return Current { shift } }
+  if now < order.expires_at {
+    Current { shift, in_force: order }
+  } else {
+    Current { shift, expired: order }
+  }
+}
+
+fn show_current(_: Person, edit tx: Tx) -> Current {
+  now = Clock.now()
+  latest = tx.one<Order>("""
+    select * from {all_orders()} found where issued_at <= {now}
+    order by issued_at desc, id desc limit 1
+    """)
+  Current.at(now, latest, plant.schedule())
+}
