@@ -14,6 +14,7 @@ import ./access { Role }
 import ./accounts
 import ./bench_sheet
 import ./database
+import ./month_sheet
 import ./orders
 import ./plant
 import ./readings
@@ -24,6 +25,7 @@ fn add_routes(edit router: http.Router<Text>) {
   readings.add_routes(edit router)
   orders.add_routes(edit router)
   bench_sheet.add_routes(edit router)
+  month_sheet.add_routes(edit router)
   router.health("/healthz", () => true)
 }
 

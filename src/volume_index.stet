@@ -1,6 +1,7 @@
 // The sludge volume index: the millilitres that a gram of solids fills after 30 minutes' settling.
 import error
 import json { Json }
+import time { Date }
 import server/row_ids { Id }
 import ./access { Readings }
 import ./measures { Value }
@@ -17,6 +18,7 @@ pub Refusal is Json
 pub data VolumeIndex is Json {
   taken_at: Moment,
   shift: Text,
+  shift_date: Date,
   settled_volume_id: Id<Readings>,
   solids_id: Id<Readings>? = none,
   ml_per_g: Int? = none,
@@ -77,6 +79,7 @@ pub fn of_reading(settled: Reading, of_day: [Reading]) -> VolumeIndex {
   blank = VolumeIndex {
     taken_at: settled.taken_at,
     shift: settled.shift,
+    shift_date: settled.shift_date,
     settled_volume_id: settled.id,
   }
 

@@ -1,0 +1,143 @@
+// A month's bench sheet as CSV, for the regulator. Each day has its readings, its indexes, its
+// orders and its sludge age, in that order.
+import csv
+import time { Date, YearMonth }
+import server/db { Tx }
+import server/http { Response }
+import server/sheets
+import server/verbs { Verbs }
+import ./access { Manager }
+import ./bench_sheet { Summary }
+import ./measures { Measure }
+import ./orders { Order }
+import ./plant
+import ./readings { Reading }
+import ./volume_index { VolumeIndex }
+
+pub fn add_routes(edit router: http.Router<Text>) { router.query("GET /sheets/:month", download) }
+
+data Line is csv.Csv {
+  day: Date,
+  time: Text = "",
+  shift: Text = "",
+  shift_date: Date? = none,
+  entry: Text,
+  reading_id: Int? = none,
+  minutes: Int? = none,
+  value: Text,
+  unit: Text,
+  by: Text = "",
+  entered_at: Text = "",
+  note: Text = "",
+}
+
+const column_count = 12
+
+type Month = YearMonth where it.year >= bench_sheet.first_year
+
+fn download(_: Manager, edit tx: Tx, month: Month) -> Response {
+  today = plant.schedule().day_at(Clock.now())
+
+  // Otherwise `value`, which may be a word, would have its numbers marked as text.
+  var sheet = csv.Writer.for_people(',', List.filled(column_count, csv.ColumnFormat.general))
+  sheet.write_header<Line>()
+  for day in month.first_day().through(month.last_day()) {
+    found = bench_sheet.of_day(edit tx, day)
+    summary = found.summary.value
+    var lines = found.readings.map(reading_line)
+    lines.append(summary.volume_indexes.map(index => index_line(day, index)))
+    lines.append(found.wasting_orders.map(order_line))
+    if day <= today { lines.push(age_line(summary, is_over: day < today)) }
+    for line in lines {
+      sheet.write_record(line) catch _ { panic("every Line can be written") }
+    }
+  }
+
+  sheets.download("bench-sheet-{month}.csv", sheet)
+}
+
+// The offset tells apart the two hours that have the same times when the clocks go back.
+fn local_time(at: Moment) -> Text { plant.schedule().zone.format("%FT%T%:z", at) }
+
+fn reading_line(reading: Reading) -> Line {
+  line = Line {
+    day: reading.day,
+    time: local_time(reading.taken_at),
+    shift: reading.shift,
+    shift_date: reading.shift_date,
+    entry: reading.measure.name,
+    reading_id: reading.id.value,
+    minutes: reading.minutes,
+    value: "{reading.value}",
+    unit: reading.measure.unit,
+    by: reading.recorded_by,
+    entered_at: local_time(reading.recorded_at),
+  }
+
+  (some(by), some(at), some(reason)) =
+    (reading.voided_by, reading.voided_at, reading.void_reason) else return line
+
+  // The number moves to the note, so that a spreadsheet's averages leave it out.
+  Line {
+    ..line,
+    value: "void",
+    note: "It was {reading.value} until {by} voided it at {local_time(at)}: {reason}",
+  }
+}
+
+fn index_line(day: Date, index: VolumeIndex) -> Line {
+  var notes = List<Text>()
+  if index.solids_id is some(id) { notes.push("The solids are from reading {id.value}.") }
+  if index.refused is some(refusal) { notes.push("{refusal.sentence}") }
+  Line {
+    day,
+    time: local_time(index.taken_at),
+    shift: index.shift,
+    shift_date: index.shift_date,
+    entry: "sludge_volume_index",
+    reading_id: index.settled_volume_id.value,
+    value: index.ml_per_g.map(number => "{number}") else "refused",
+    unit: "mL/g",
+    note: notes.join(" "),
+  }
+}
+
+fn order_line(order: Order) -> Line {
+  Line {
+    day: order.day,
+    time: local_time(order.issued_at),
+    shift: order.shift,
+    shift_date: order.shift_date,
+    entry: "wasting_order",
+    value: "{order.rate}",
+    unit: Measure.waste_flow.unit,
+    by: order.issued_by,
+    note: "It runs until {local_time(order.expires_at)}, or the next order.",
+  }
+}
+
+fn age_line(summary: Summary, is_over: Bool) -> Line {
+  var notes = List<Text>()
+  value = match summary.sludge_age {
+    :known(age) => {
+      // This may have been recorded in an earlier month, and so not be on the sheet.
+      volume = summary.figures.aeration_volume else panic("an age needs the volume")
+      notes.push("The aeration volume is {volume} m3.")
+      if not age.counts_effluent {
+        notes.push("Effluent solids weren't read, and aren't counted.")
+      }
+
+      "{age.days}"
+    }
+    :unknown(why) => {
+      notes.push(
+        why.missing.map(measure => "There's no reading of {measure.name}.")
+          else "No solids left the system."
+      )
+      "unknown"
+    }
+  }
+
+  if not is_over { notes.push("The day isn't over.") }
+  Line { day: summary.day, entry: "sludge_age", value, unit: "d", note: notes.join(" ") }
+}

@@ -1,0 +1,91 @@
+import keys
+import server/scenarios { TestClient, anonymous }
+import ./scene {
+  enter, enter_settled, enter_usual_day, hire, manager, order_rate, try_add_account, signed_in,
+  void_reading, with_server,
+}
+
+with scenarios, keys.Keys, keys.KeyChecks = scene.database_keys()
+
+fn lines_of(by: TestClient, month: Str, entry: Str) -> List<Line> {
+  csv.decode<Line>(by.get("/sheets/{month}").body, ',').filter(line => line.entry == entry)
+}
+
+test "only a manager downloads a month's sheet" {
+  with_server(() => {
+    expect anonymous().get("/sheets/2027-02").status() == 401
+    expect hire("sue", "supervisor").get("/sheets/2027-02").status() == 403
+    meg = manager()
+    reply = meg.get("/sheets/2027-02")
+    expect reply.header("content-type") == "text/csv; charset=utf-8"
+    expect reply.header("content-disposition").contains("bench-sheet-2027-02.csv")
+    expect reply.body.lines()[0]
+      .ends_with("day,time,shift,shift_date,entry,reading_id,minutes,value,unit,by,entered_at,note")
+    for month in ["2027-13", "0000-01"] { expect meg.get("/sheets/{month}").status() == 404 }
+    expect lines_of(meg, "9999-12", "sludge_age").is_empty()
+  })
+}
+
+test "a reading is on the sheet of the plant's month, and no other" {
+  with_server(() => {
+    meg = manager()
+    for i, at in ["2027-01-31T23:59", "2027-02-01T00:00", "2027-02-28T23:59", "2027-03-01T00:00"] {
+      _ = enter(meg, "return_flow", "{i}", at)
+    }
+
+    values = ["2027-01", "2027-02", "2027-03"].map(
+      month => lines_of(meg, month, "return_flow").map(line => line.value).join(" ")
+    )
+    expect values == ["0.00", "1.00 2.00", "3.00"]
+    line = lines_of(meg, "2027-03", "return_flow")[0]
+    expect "{line.time} {line.shift} {line.unit} {line.by}"
+      == "2027-03-01T00:00:00-06:00 night m3/d meg"
+    expect line.shift_date == Date.of(2027, 2, 28)
+  })
+}
+
+test "a refused index and an unknown age are words, and not numbers" {
+  with_server(() => {
+    meg = manager()
+    enter_usual_day(meg, "2027-02-27")
+    _ = enter_settled(meg, 30, 300, "2027-02-28T08:00")
+    _ = enter(meg, "mixed_liquor_solids", "0", "2027-02-28T08:00")
+    _ = enter(meg, "waste_flow", "0", "2027-02-28T08:00")
+
+    indexes = lines_of(meg, "2027-02", "sludge_volume_index")
+    expect indexes.map(line => line.value) == ["120", "refused"]
+    expect indexes[1].note == "The solids are from reading 9. The mixed liquor solids are zero."
+    ages = lines_of(meg, "2027-02", "sludge_age").map(line => "{line.value}: {line.note}")
+    expect ages.size == 28
+    expect ages[25] == "unknown: There's no reading of waste_flow."
+    expect ages[26] == "10.0: The aeration volume is 4000.00 m3."
+    expect ages[27] == "unknown: No solids left the system."
+  })
+}
+
+test "this month's sheet has the orders and the voided readings, and stops at today" {
+  with_server(() => {
+    meg = manager()
+    _ = order_rate(meg, 120)
+    _ = void_reading(
+      meg,
+      enter(meg, "waste_flow", "1200", "2027-03-01T02:00"),
+      "a \"typo\",\nsorry",
+    )
+
+    order = lines_of(meg, "2027-03", "wasting_order")[0]
+    expect order.value == "120.00" and order.note.contains("until 2027-03-01T06:00:00-06:00")
+    voided = lines_of(meg, "2027-03", "waste_flow")[0]
+    expect voided.value == "void" and voided.note.starts_with("It was 1200.00 until meg voided it")
+    expect voided.note.ends_with(": a \"typo\",\nsorry")
+    ages = lines_of(meg, "2027-03", "sludge_age")
+    expect ages.size == 1 and ages[0].note.ends_with("The day isn't over.")
+  })
+}
+
+test "a name can't run as a formula in the regulator's spreadsheet" {
+  with_server(() => {
+    _ = enter(hire("=1+1", "operator"), "waste_flow", "120", "2027-02-28T08:00")
+    expect lines_of(manager(), "2027-02", "waste_flow")[0].by == "'=1+1"
+  })
+}
