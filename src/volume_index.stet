@@ -83,10 +83,18 @@ pub fn of_reading(settled: Reading, of_day: [Reading]) -> VolumeIndex {
     settled_volume_id: settled.id,
   }
 
-  solids = of_day
-      .filter(reading => reading.counts_as(:mixed_liquor_solids))
-      .max_by(reading => (-(reading.taken_at - settled.taken_at).micros().abs(), reading.id.value))
-    else return VolumeIndex { ..blank, refused: :no_solids_reading }
+  // A `filter` would copy the day's readings for each settled volume, which is slow on a full day.
+  best = of_day.max_by(
+    reading => (
+      reading.counts_as(:mixed_liquor_solids),
+      -(reading.taken_at - settled.taken_at).micros().abs(),
+      reading.id.value,
+    )
+  )
+  if best is not some(solids) or not solids.counts_as(:mixed_liquor_solids) {
+    return VolumeIndex { ..blank, refused: :no_solids_reading }
+  }
+
   ml_per_g = compute(settled.value, solids.value)
     else return VolumeIndex { ..blank, solids_id: solids.id, refused: :zero_solids }
   VolumeIndex { ..blank, solids_id: solids.id, ml_per_g }

@@ -1,0 +1,97 @@
+#!/usr/bin/env python3
+# Runs the built server at the largest size that its limits allow: a whole crew entering readings at
+# once, and then a quarter in which every day is full. PROGRAM is the server, PORT is a free port,
+# and DATABASE_URL is an empty database.
+import concurrent.futures
+import csv
+import http.client
+import io
+import json
+import os
+import socket
+import subprocess
+import time
+
+PORT = int(os.environ["PORT"])
+PASSWORD = "floc and foam"
+SETTINGS = {
+    "MANAGER_NAME": "meg",
+    "MANAGER_PASSWORD": PASSWORD,
+    "PLANT_TIME_ZONE": "UTC",
+    "SHIFTS": "day=06:00,night=18:00",
+}
+
+
+def start():
+    server = subprocess.Popen([os.environ["PROGRAM"]], env={**os.environ, **SETTINGS})
+    while server.poll() is None:
+        try:
+            socket.create_connection(("127.0.0.1", PORT)).close()
+            return server
+        except ConnectionRefusedError:
+            time.sleep(0.05)
+    raise AssertionError("the server didn't start")
+
+
+def call(method, path, token=None, body=None):
+    """Returns the text of the reply, which has to be a success."""
+    headers = {"Content-Type": "application/json"}
+    if token:
+        headers["Authorization"] = f"Bearer {token}"
+    connection = http.client.HTTPConnection("127.0.0.1", PORT, timeout=60)
+    connection.request(method, path, None if body is None else json.dumps(body), headers)
+    response = connection.getresponse()
+    text = response.read().decode("utf-8-sig")
+    connection.close()
+    assert response.status in (200, 201), (method, path, response.status, text)
+    return text
+
+
+def timed_get(path, token):
+    began = time.monotonic()
+    text = call("GET", path, token)
+    print(f"{path}: {len(text)} characters in {time.monotonic() - began:.1f} s")
+    return text
+
+
+def fill_quarter():
+    """Gives each day 1,000 settled volumes and 1,000 solids readings, the most pairs possible."""
+    statement = """
+        insert into reading (measure, minutes, value, taken_at, day, shift, shift_date, recorder_id, recorded_at)
+        select measure, minutes, value, (day + n * interval '80 s') at time zone 'UTC', day, 'day', day, id, now()
+        from st_member, generate_series(timestamp '2025-10-01', '2025-12-31', '1 day') day,
+          generate_series(0, 999) n,
+          (values ('settled_volume', 30, 300), ('mixed_liquor_solids', null, 2500)) kind (measure, minutes, value);
+        analyze reading
+        """
+    subprocess.run(["psql", "-q", "-v", "ON_ERROR_STOP=1", "-c", statement, os.environ["DATABASE_URL"]], check=True)
+
+
+for name, value in [("SHIFTS", "day=06:00,night=06:00"), ("PLANT_TIME_ZONE", "Nowhere/Special")]:
+    refused = subprocess.run([os.environ["PROGRAM"]], env={**os.environ, **SETTINGS, name: value},
+                             capture_output=True, text=True, timeout=30)
+    assert refused.returncode == 2 and name in refused.stderr, refused
+
+server = start()
+try:
+    token = json.loads(call("POST", "/login", body={"name": "meg", "password": PASSWORD}))["token"]
+    reading = {"measure": "waste_flow", "value": 100, "taken_at": "2026-01-05T08:00:00Z"}
+    with concurrent.futures.ThreadPoolExecutor(12) as crew:
+        list(crew.map(lambda _: call("POST", "/readings", token, reading), range(300)))
+
+    # The session and every reading outlast a kill.
+    server.kill()
+    server.wait()
+    server = start()
+    assert len(json.loads(call("GET", "/days/2026-01-05", token))["readings"]) == 300
+
+    fill_quarter()
+    assert len(json.loads(timed_get("/days/2025-12-31", token))["readings"]) == 2000
+    days = json.loads(timed_get("/trend?days=92&to=2025-12-31", token))["days"]
+    assert [index["ml_per_g"] for day in days for index in day["volume_indexes"]] == [120] * 92_000
+    lines = list(csv.DictReader(io.StringIO(timed_get("/sheets/2025-12", token))))
+    assert len(lines) == 31 * (2000 + 1000 + 1)
+    assert all(line["value"] == "120" for line in lines if line["entry"] == "sludge_volume_index")
+finally:
+    server.kill()
+    server.wait()
