@@ -132,7 +132,7 @@ fn age_line(summary: Summary, is_over: Bool) -> Line {
     :unknown(why) => {
       notes.push(
         why.missing.map(measure => "There's no reading of {measure.name}.")
-          else "No solids left the system."
+          else "The readings show no solids leaving."
       )
       "unknown"
     }
