@@ -15,3 +15,17 @@
 4. Every reading falls in exactly one shift, even on the nights when the clocks change.
 5. A reading or an order that was accepted is never altered or lost, and is on exactly one month's sheet.
 6. Only people who are signed in see or record anything, and an operator can't issue an order.
+
+## Other rules
+- A reading's `taken_at` is when its sample was drawn, so all the readings of one settleometer test share it. If it's left out, it's now, less the `minutes` of a settled volume. It can't be before 1970, or over five minutes ahead.
+- A value has at most two decimal places, and `minutes` is from 0 to 1,440. A day holds 2,000 readings, counting those that are void.
+- A voided reading stays on the sheets with who voided it and why, and nothing is worked out from it. Voiding can't be undone, so enter the reading again.
+- Of two solids readings that are equally near a settled volume, the later entry is used. If the nearest is zero, the index is refused, and doesn't move on to the next.
+- A day's figure for a flow or for solids is the plain mean of its readings, to two places. So a plant that wastes in batches should record the waste flow as a daily rate.
+- A missing reading is never taken for a zero: the age is unknown, and names what's missing. Waste solids aren't needed on a day with no waste flow, nor the influent flow on a day with no effluent solids.
+- If more is wasted than comes in, the effluent's flow is zero.
+- Indexes and ages follow late entries and voidings, so a month's sheet can change after it's downloaded. Each reading on it shows when it was entered.
+- The moment of a shift change belongs to the shift that starts. If the clocks skip a shift's start, it starts at the jump, and if they repeat it, the first time.
+- A new schedule or time zone leaves stored readings in their days and shifts. It can end the order in force sooner, but never later.
+- A manager can only change the accounts of those below them. The first manager is above the others.
+- Days and months before 1900 can't be asked for.
