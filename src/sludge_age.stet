@@ -16,6 +16,15 @@ pub data Figures is Json {
 }
 
 pub fn Figures.of(of_day: [Reading], aeration_volume: Value?) -> Figures {
+  claim is_mean(result.mixed_liquor_solids, of_day, :mixed_liquor_solids)
+  claim is_mean(result.return_solids, of_day, :return_solids)
+  claim is_mean(result.waste_solids, of_day, :waste_solids)
+  claim is_mean(result.effluent_solids, of_day, :effluent_solids)
+  claim is_mean(result.influent_flow, of_day, :influent_flow)
+  claim is_mean(result.return_flow, of_day, :return_flow)
+  claim is_mean(result.waste_flow, of_day, :waste_flow)
+  claim result.aeration_volume == aeration_volume
+
   Figures {
     mixed_liquor_solids: mean(of_day, :mixed_liquor_solids),
     return_solids: mean(of_day, :return_solids),
@@ -28,14 +37,36 @@ pub fn Figures.of(of_day: [Reading], aeration_volume: Value?) -> Figures {
   }
 }
 
+spec fn is_counted(reading: Reading, measure: Measure) -> Bool {
+  reading.measure == measure and reading.voided_at is none
+}
+
+spec fn count_of(of_day: [Reading], measure: Measure) -> Int {
+  of_day.count(reading => is_counted(reading, measure))
+}
+
+// This is in hundredths.
+spec fn total_of(of_day: [Reading], measure: Measure) -> Int {
+  of_day.sum(reading => if is_counted(reading, measure) { reading.value.units } else { 0 })
+}
+
+// Says whether `figure` is the mean to the nearest hundredth, where a half goes up. There's no
+// figure if nothing was read.
+spec fn is_mean(figure: Value?, of_day: [Reading], measure: Measure) -> Bool {
+  count = count_of(of_day, measure)
+  value = figure else return count == 0
+  (2 * value.units - 1) * count <= 2 * total_of(of_day, measure) < (2 * value.units + 1) * count
+}
+
 spec fn has_only_zeros(of_day: [Reading], measure: Measure) -> Bool {
   every reading in of_day {
-    if reading.measure == measure and reading.voided_at is none { reading.value == 0 }
+    if is_counted(reading, measure) { reading.value == 0 }
   }
 }
 
 // This is rounded to the hundredths that are shown, so that anyone can check the age from them.
 fn mean(of_day: [Reading], measure: Measure) -> Value? {
+  claim is_mean(result, of_day, measure)
   claim if has_only_zeros(of_day, measure) { result is none or result == 0 }
 
   var total: Amount = 0, count = 0
@@ -46,6 +77,36 @@ fn mean(of_day: [Reading], measure: Measure) -> Value? {
   }
 
   if count == 0 { none } else { total.div(count, :half_up) }
+}
+
+// A figure is never above all of the day's readings, or below them all.
+pub proof fn mean_is_among_the_readings(
+  of_day: [Reading],
+  measure: Measure,
+  low: Value,
+  high: Value,
+) {
+  require every reading in of_day {
+    if is_counted(reading, measure) { low <= reading.value <= high }
+  }
+
+  claim if mean(of_day, measure) is some(figure) { low <= figure <= high }
+
+  total_is_between(of_day, measure, low, high)
+}
+
+proof fn total_is_between(of_day: [Reading], measure: Measure, low: Value, high: Value) {
+  require every reading in of_day {
+    if is_counted(reading, measure) { low <= reading.value <= high }
+  }
+
+  claim low.units * count_of(of_day, measure)
+    <= total_of(of_day, measure)
+    <= high.units * count_of(of_day, measure)
+
+  if not of_day.is_empty() {
+    total_is_between(of_day[..of_day.size - 1], measure, low, high)
+  }
 }
 
 pub type Days = Decimal(1)
