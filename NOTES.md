@@ -22,7 +22,7 @@
 - A voided reading stays on the sheets with who voided it and why, and nothing is worked out from it. Voiding can't be undone, so enter the reading again.
 - Of two solids readings that are equally near a settled volume, the later entry is used. If the nearest is zero, the index is refused, and doesn't move on to the next.
 - A day's figure for a flow or for solids is the plain mean of its readings, to two places. So a plant that wastes in batches should record the waste flow as a daily rate.
-- A missing reading is never taken for a zero: the age is unknown, and names what's missing. Waste solids aren't needed on a day with no waste flow, nor the influent flow on a day with no effluent solids.
+- A missing reading is never taken for a zero: the age is unknown, and names what's missing. Waste solids aren't needed on a day whose waste flow is zero, nor the influent flow on a day with no reading of the effluent solids. If the figures show that no solids left, that's the reason given, even if the mixed liquor solids or the aeration volume are missing too.
 - If more is wasted than comes in, the effluent's flow is zero.
 - Indexes and ages follow late entries and voidings, so a month's sheet can change after it's downloaded. Each reading on it shows when it was entered.
 - The moment of a shift change belongs to the shift that starts. If the clocks skip a shift's start, it starts at the jump, and if they repeat it, the first time.

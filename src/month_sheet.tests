@@ -63,6 +63,25 @@ test "a refused index and an unknown age are words, and not numbers" {
   })
 }
 
+test "an age says so if it leaves out the effluent" {
+  with_server(() => {
+    meg = manager()
+    enter_usual_day(meg, "2027-02-27")
+    for (measure, value) in [
+      ("mixed_liquor_solids", "2500"),
+      ("waste_solids", "8000"),
+      ("waste_flow", "100"),
+    ] {
+      _ = enter(meg, measure, value, "2027-02-28T08:00")
+    }
+
+    age = lines_of(meg, "2027-02", "sludge_age")[27]
+    expect age.value == "12.5"
+    expect age.note
+      == "The aeration volume is 4000.00 m3. Effluent solids weren't read, and aren't counted."
+  })
+}
+
 test "this month's sheet has the orders and the voided readings, and stops at today" {
   with_server(() => {
     meg = manager()

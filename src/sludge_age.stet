@@ -132,12 +132,28 @@ spec fn grams_leaving(figures: Figures) -> Int {
     + effluent_flow * (figures.effluent_solids else 0).units
 }
 
+// Says whether the age needs a figure for `measure`, and the day has none.
+spec fn is_missing(figures: Figures, measure: Measure) -> Bool {
+  match measure {
+    :waste_flow => figures.waste_flow is none
+    :waste_solids => figures.waste_solids is none and figures.waste_flow is some(flow) and flow > 0
+    :influent_flow => figures.influent_flow is none and figures.effluent_solids is not none
+    :mixed_liquor_solids => figures.mixed_liquor_solids is none
+    :aeration_volume => figures.aeration_volume is none
+    :settled_volume | :return_solids | :return_flow | :effluent_solids => false
+  }
+}
+
+spec fn is_outflow_known(figures: Figures) -> Bool {
+  figures.waste_flow is not none
+    and (figures.waste_solids is not none or figures.waste_flow == 0)
+    and (figures.influent_flow is not none or figures.effluent_solids is none)
+}
+
 spec fn is_complete(figures: Figures) -> Bool {
   figures.aeration_volume is not none
     and figures.mixed_liquor_solids is not none
-    and figures.waste_flow is not none
-    and (figures.waste_solids is not none or figures.waste_flow == 0)
-    and (figures.influent_flow is not none or figures.effluent_solids is none)
+    and is_outflow_known(figures)
 }
 
 pub fn Figures.sludge_age(self) -> SludgeAge {
@@ -148,6 +164,18 @@ pub fn Figures.sludge_age(self) -> SludgeAge {
     (2 * age.days.units - 1) * grams_leaving(self)
       <= 20 * grams_held(self)
       < (2 * age.days.units + 1) * grams_leaving(self)
+  }
+
+  claim if result is :known(age) { age.counts_effluent == (@effluent_solids is not none) }
+
+  // It only says that no solids left if the figures show that. Otherwise it names a reading that's
+  // really needed, and really missing.
+  claim if result is :unknown(why) {
+    if is_outflow_known(self) and grams_leaving(self) == 0 {
+      why.reason == :no_solids_left and why.missing is none
+    } else {
+      why.reason == :missing_reading and why.missing is some(measure) and is_missing(self, measure)
+    }
   }
 
   waste_flow = @waste_flow else return lacks(:waste_flow)
@@ -182,4 +210,17 @@ pub proof fn no_age_without_outflow(of_day: [Reading], aeration_volume: Value?) 
   require has_only_zeros(of_day, :waste_flow) or has_only_zeros(of_day, :waste_solids)
   require has_only_zeros(of_day, :influent_flow) or has_only_zeros(of_day, :effluent_solids)
   claim Figures.of(of_day, aeration_volume).sludge_age() is :unknown(_)
+}
+
+// The regulator is never told that no solids left, unless a reading of the waste was zero.
+pub proof fn wasting_is_never_denied(of_day: [Reading], aeration_volume: Value?) {
+  require every reading in of_day {
+    if is_counted(reading, :waste_flow) or is_counted(reading, :waste_solids) { reading.value > 0 }
+  }
+
+  claim Figures.of(of_day, aeration_volume).sludge_age()
+    != :unknown(Unknown { reason: :no_solids_left })
+
+  total_is_between(of_day, :waste_flow, 0.01, 100_000_000)
+  total_is_between(of_day, :waste_solids, 0.01, 100_000_000)
 }
