@@ -48,7 +48,13 @@ pub proof fn worse_never_looks_better(less: Value, more: Value, solids: Value) {
   }
 }
 
+pub spec fn is_half_hour_test(reading: Reading) -> Bool {
+  reading.measure == :settled_volume and reading.minutes == 30 and reading.voided_at is none
+}
+
 pub fn has_index(reading: Reading) -> Bool {
+  claim result == is_half_hour_test(reading)
+
   reading.counts_as(:settled_volume) and reading.minutes == 30
 }
 
@@ -58,10 +64,21 @@ spec fn is_usable(solids: Reading) -> Bool {
 
 spec fn gap(a: Reading, b: Reading) -> Int { (a.taken_at.micros() - b.taken_at.micros()).abs() }
 
+spec fn is_preferred(solids: Reading, other: Reading, settled: Reading) -> Bool {
+  gap(solids, settled) < gap(other, settled)
+    or (gap(solids, settled) == gap(other, settled) and solids.id.value >= other.id.value)
+}
+
 // Pairs a settled volume with the solids that were sampled nearest to it, out of its day's
 // readings. Of two that are equally near, it takes the one that was entered later.
 pub fn of_reading(settled: Reading, of_day: [Reading]) -> VolumeIndex {
+  proved require is_half_hour_test(settled)
+  claim result.settled_volume_id == settled.id
+    and result.taken_at == settled.taken_at
+    and result.shift == settled.shift
+    and result.shift_date == settled.shift_date
   claim (result.ml_per_g is none) != (result.refused is none)
+  claim (result.solids_id is none) == (result.refused == :no_solids_reading)
   claim (result.refused == :no_solids_reading)
     == (every reading in of_day { not is_usable(reading) })
   claim if result.refused != :no_solids_reading {
@@ -69,7 +86,7 @@ pub fn of_reading(settled: Reading, of_day: [Reading]) -> VolumeIndex {
       result.solids_id == solids.id
         and is_usable(solids)
         and (every other in of_day {
-          if is_usable(other) { gap(solids, settled) <= gap(other, settled) }
+          if is_usable(other) { is_preferred(solids, other, settled) }
         })
         and (result.refused == :zero_solids) == (solids.value == 0)
         and (if result.ml_per_g is some(index) { is_nearest(index, settled.value, solids.value) })
@@ -98,4 +115,17 @@ pub fn of_reading(settled: Reading, of_day: [Reading]) -> VolumeIndex {
   ml_per_g = compute(settled.value, solids.value)
     else return VolumeIndex { ..blank, solids_id: solids.id, refused: :zero_solids }
   VolumeIndex { ..blank, solids_id: solids.id, ml_per_g }
+}
+
+// The same readings give the same index, in whatever order they're listed.
+pub proof fn same_every_time(settled: Reading, a: [Reading], b: [Reading]) {
+  require is_half_hour_test(settled)
+  require every reading in a { b.has(reading) }, every reading in b { a.has(reading) }
+  require every one in a {
+    every other in a {
+      if one.id.value == other.id.value { one == other }
+    }
+  }
+
+  claim of_reading(settled, a) == of_reading(settled, b)
 }
