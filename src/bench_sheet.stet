@@ -8,6 +8,7 @@ import server/db { Tx }
 import server/http
 import server/verbs { Verbs }
 import ./access { Person }
+import ./measures { Value }
 import ./orders { Order }
 import ./plant
 import ./readings { Reading }
@@ -21,6 +22,8 @@ pub fn add_routes(edit router: http.Router<Text>) {
 }
 
 fn show_volume_index(_: Person, edit tx: Tx, id: Int) -> VolumeIndex {
+  claim if succeeds { result.ml_per_g is not none }
+
   settled = readings.find(edit tx, id)
   if not volume_index.has_index(settled) {
     fail error.new(
@@ -42,6 +45,23 @@ pub data Summary is Json {
   sludge_age: SludgeAge,
 }
 
+fn Summary.of(day: Date, of_day: [Reading], aeration_volume: Value?) -> Summary {
+  claim result.day == day and result.figures == Figures.of(of_day, aeration_volume)
+  claim result.sludge_age == result.figures.sludge_age()
+
+  // Each 30-minute settled volume that isn't void has one index, and nothing else has any.
+  spec tests = of_day.filter(reading => volume_index.is_half_hour_test(reading))
+  claim result.volume_indexes.size == tests.size
+  claim every i, settled in tests {
+    result.volume_indexes[i] == volume_index.of_reading(settled, of_day)
+  }
+
+  figures = Figures.of(of_day, aeration_volume)
+  volume_indexes =
+    of_day.filter(volume_index.has_index).map(settled => volume_index.of_reading(settled, of_day))
+  Summary { day, figures, volume_indexes, sludge_age: figures.sludge_age() }
+}
+
 pub data DaySheet is Json {
   summary: format.Flat<Summary>,
   readings: List<Reading>,
@@ -49,11 +69,14 @@ pub data DaySheet is Json {
 }
 
 pub fn of_day(edit tx: Tx, day: Date) -> DaySheet {
+  // Everything is worked out from the readings that the sheet shows.
+  claim if succeeds {
+    result.summary.value
+      == Summary.of(day, result.readings, result.summary.value.figures.aeration_volume)
+  }
+
   found = readings.of_day(edit tx, day)
-  figures = Figures.of(found, readings.aeration_volume_on(edit tx, day))
-  volume_indexes =
-    found.filter(volume_index.has_index).map(settled => volume_index.of_reading(settled, found))
-  summary = Summary { day, figures, volume_indexes, sludge_age: figures.sludge_age() }
+  summary = Summary.of(day, found, readings.aeration_volume_on(edit tx, day))
   DaySheet {
     summary: format.Flat(summary),
     readings: found,

@@ -86,6 +86,8 @@ fn reading_line(reading: Reading) -> Line {
 }
 
 fn index_line(day: Date, index: VolumeIndex) -> Line {
+  claim result.value == if index.ml_per_g is some(number) { "{number}" } else { "refused" }
+
   var notes = List<Text>()
   if index.solids_id is some(id) { notes.push("The solids are from reading {id.value}.") }
   if index.refused is some(refusal) { notes.push("{refusal.sentence}") }
@@ -117,6 +119,8 @@ fn order_line(order: Order) -> Line {
 }
 
 fn age_line(summary: Summary, is_over: Bool) -> Line {
+  claim result.value == if summary.sludge_age is :known(age) { "{age.days}" } else { "unknown" }
+
   var notes = List<Text>()
   value = match summary.sludge_age {
     :known(age) => {
