@@ -77,6 +77,46 @@ test "a late retry of an order doesn't put it in force on the next shift" {
   })
 }
 
+// With either of these, the shift that's on as a scene starts ends at 14:00 UTC, and not at 12:00.
+const later_changes: List<Text> = [
+  "SHIFTS=day=08:00,night=20:00", "PLANT_TIME_ZONE=America/Los_Angeles",
+]
+
+// With either of these, it ends at 11:00 UTC.
+const earlier_changes: List<Text> = [
+  "SHIFTS=day=05:00,night=17:00", "PLANT_TIME_ZONE=America/New_York",
+]
+
+test "a restart with a later shift change doesn't extend an order, and applies to the next" {
+  setting = each(later_changes)
+  with_server(() => {
+    meg = manager()
+    issued = order_rate(meg, 120)
+    start([setting])
+    wait(2h + 58m)
+    expect current(meg).json_at("in_force") == issued.body
+    wait(2m)
+    expect current(meg).text_at("shift.name") == "night"
+    expect current(meg).json_at("in_force") == "null"
+      and current(meg).json_at("expired") == issued.body
+    expect order_rate(meg, 130).text_at("expires_at") == "2027-03-01T14:00:00.000Z"
+  })
+}
+
+test "a restart with an earlier shift change ends the order then" {
+  setting = each(earlier_changes)
+  with_server(() => {
+    meg = manager()
+    _ = order_rate(meg, 120)
+    start([setting])
+    wait(1h + 58m)
+    expect current(meg).text_at("in_force.expires_at") == "2027-03-01T11:00:00.000Z"
+    wait(2m)
+    expect current(meg).json_at("in_force") == "null"
+    expect current(meg).text_at("expired.expires_at") == "2027-03-01T11:00:00.000Z"
+  })
+}
+
 // The order was issued at 08:00, for a shift that then ended at 14:00.
 fn is_in_force(at: Duration, starts: Str) -> Bool {
   day = time.date(Moment.epoch())
