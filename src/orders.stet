@@ -72,17 +72,39 @@ fn Current.at(now: Moment, latest: Order?, schedule: Schedule) -> Current {
   claim if result.in_force is some(shown) {
     latest is some(order)
       and shown == Order { ..order, expires_at: shown.expires_at }
-      and now < shown.expires_at <= schedule.shift_at(order.issued_at).ends_at
+      and shown.expires_at == min(order.expires_at, schedule.shift_at(order.issued_at).ends_at)
+      and now < shown.expires_at
   }
+
+  // An order that has been issued is shown one way or the other, and never both.
+  claim (result.expired is not none)
+    == (latest is some(order) and order.issued_at <= now and result.in_force is none)
+
+  // It's shown as it was stored, unless a new schedule has just ended it early.
+  claim if result.expired is some(shown) {
+    latest is some(order)
+      and shown == Order { ..order, expires_at: shown.expires_at }
+      and shown.expires_at <= now
+      and shown.expires_at
+        == if order.expires_at <= now {
+          order.expires_at
+        } else {
+          schedule.shift_at(order.issued_at).ends_at
+        }
+  }
+
+  claim result.shift == schedule.shift_at(now)
 
   shift = schedule.shift_at(now)
   stored = latest else return Current { shift }
+  if now < stored.issued_at { return Current { shift } }
+  if now >= stored.expires_at { return Current { shift, expired: stored } }
+
   order = Order {
     ..stored,
     expires_at: min(stored.expires_at, schedule.shift_at(stored.issued_at).ends_at),
   }
 
-  if now < order.issued_at { return Current { shift } }
   if now < order.expires_at {
     Current { shift, in_force: order }
   } else {

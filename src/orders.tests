@@ -117,6 +117,17 @@ test "a restart with an earlier shift change ends the order then" {
   })
 }
 
+test "a new schedule doesn't change when an order expired, if it already has" {
+  setting = each(earlier_changes)
+  with_server(() => {
+    meg = manager()
+    issued = order_rate(meg, 120)
+    wait(4h)
+    start([setting])
+    expect current(meg).json_at("expired") == issued.body
+  })
+}
+
 // The order was issued at 08:00, for a shift that then ended at 14:00.
 fn is_in_force(at: Duration, starts: Str) -> Bool {
   day = time.date(Moment.epoch())
