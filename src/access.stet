@@ -78,3 +78,9 @@ pub fn orders() -> sql.Rows<Orders> { Orders.rows().read_only() }
 pub fn orders_by(supervisor: Supervisor) -> sql.Writable<Orders, sql.Everyone> {
   Orders.rows().restrict_to("issuer_id = {supervisor.caller.id}")
 }
+
+// The server adds these itself as it starts, so they're under nobody's name.
+pub type EarlyExpiries {}
+EarlyExpiries is tables.Shared { name = "early_expiry" }
+
+pub fn early_expiries() -> sql.Writable<EarlyExpiries, sql.Everyone> { EarlyExpiries.rows() }

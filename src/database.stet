@@ -70,5 +70,16 @@ pub Migrations is db.Schema {
     ),
     db_rules.on_update("order_is_never_altered", "wasting_order", "false"),
     db_rules.on_delete("order_is_never_deleted", "wasting_order", "false"),
+    db.step(
+      "create_early_expiry",
+      """
+        create table early_expiry (
+          order_id bigint not null references wasting_order,
+          expires_at timestamptz not null,
+          primary key (order_id, expires_at))
+        """,
+    ),
+    db_rules.on_update("early_expiry_is_never_altered", "early_expiry", "false"),
+    db_rules.on_delete("early_expiry_is_never_deleted", "early_expiry", "false"),
   ]
 }

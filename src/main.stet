@@ -43,7 +43,10 @@ fn main() {
   // handler has checked is still true when it commits.
   var opened = db.open_from_settings(db.all_serializable())
   opened.migrate<database.Migrations>()
-  with Db = opened { accounts.add_first_manager() }
+  with Db = opened {
+    accounts.add_first_manager()
+    db.transaction(tx => orders.save_early_expiry(edit tx, schedule))
+  }
 
   session.bearer_only()
   account.reserve_hash_memory()

@@ -112,11 +112,33 @@ fn Current.at(now: Moment, latest: Order?, schedule: Schedule) -> Current {
   }
 }
 
-fn show_current(_: Person, edit tx: Tx) -> Current {
-  now = Clock.now()
-  latest = tx.one<Order>("""
+// Its expiry is the earliest that any schedule has given it.
+fn find_latest(edit tx: Tx, now: Moment) -> Order? {
+  order = try tx.one<Order>("""
     select * from {all_orders()} found where issued_at <= {now}
     order by issued_at desc, id desc limit 1
     """)
-  Current.at(now, latest, plant.schedule())
+  early = tx.one<Moment>("""
+    select expires_at from {access.early_expiries()} where order_id = {order.id}
+    order by expires_at limit 1
+    """)
+  Order { ..order, expires_at: min(order.expires_at, early else order.expires_at) }
+}
+
+fn show_current(_: Person, edit tx: Tx) -> Current {
+  now = Clock.now()
+  Current.at(now, find_latest(edit tx, now), plant.schedule())
+}
+
+// The server calls this as it starts. If its schedule cuts the latest order short, that's saved, so
+// that a later change of schedule can't put the order back in force.
+pub fn save_early_expiry(edit tx: Tx, schedule: Schedule) {
+  now = Clock.now()
+  order = find_latest(edit tx, now) else return
+  ends_at = schedule.shift_at(order.issued_at).ends_at
+  if now >= order.expires_at or ends_at >= order.expires_at { return }
+  tx.execute("""
+    insert into {access.early_expiries()} (order_id, expires_at) values ({order.id}, {ends_at})
+    on conflict do nothing
+    """)
 }

@@ -128,6 +128,31 @@ test "a new schedule doesn't change when an order expired, if it already has" {
   })
 }
 
+test "an order that a new schedule cut short doesn't come back with the old schedule" {
+  setting = each(earlier_changes)
+  goes_back_after = each(1h, 2h + 30m)
+  with_server(() => {
+    meg = manager()
+    issued = order_rate(meg, 120)
+    start([setting])
+    wait(goes_back_after)
+    start([scene.usual_zone, scene.usual_shifts])
+    wait(2h + 45m - goes_back_after)
+    expect current(meg).json_at("in_force") == "null"
+    expect current(meg).text_at("expired.expires_at") == "2027-03-01T11:00:00.000Z"
+    expect breaks_rule(
+      "update early_expiry set expires_at = now()",
+      "early_expiry_is_never_altered",
+    )
+    expect breaks_rule("delete from early_expiry", "early_expiry_is_never_deleted")
+
+    // The sheet has the order as it was issued, and the next one runs to the shift's end.
+    expect meg.get("/days/2027-03-01").json_at("wasting_orders.0") == issued.body
+    next = order_rate(meg, 130)
+    expect current(meg).json_at("in_force") == next.body
+  })
+}
+
 // The order was issued at 08:00, for a shift that then ended at 14:00.
 fn is_in_force(at: Duration, starts: Str) -> Bool {
   day = time.date(Moment.epoch())

@@ -10,13 +10,11 @@ import server/test_db
 import ./database
 import ./main
 
+pub const usual_zone: Text = "PLANT_TIME_ZONE=America/Chicago"
+pub const usual_shifts: Text = "SHIFTS=day=06:00,evening=14:00,night=22:00"
+
 pub fn with_server(scene: fn()) {
-  settings = [
-    "MANAGER_NAME=meg",
-    "MANAGER_PASSWORD={password_of("meg")}",
-    "PLANT_TIME_ZONE=America/Chicago",
-    "SHIFTS=day=06:00,evening=14:00,night=22:00",
-  ]
+  settings = ["MANAGER_NAME=meg", "MANAGER_PASSWORD={password_of("meg")}", usual_zone, usual_shifts]
   test_db.run(main.main, database.Migrations.steps, settings: settings.map(s => s[..]), scene)
 }
 
