@@ -19,6 +19,29 @@ import ./orders
 import ./plant
 import ./readings
 
+// Whatever route saves a reading, it's filed under the day and the shift in which it was taken.
+claim never uses access.readings_by except [readings.save]
+
+claim before readings.save(_, _, entry) {
+  any plant.schedule() returned schedule {
+    entry.day == schedule.day_at(entry.taken_at)
+      and entry.shift == schedule.shift_at(entry.taken_at)
+      and entry.shift.starts_at <= entry.taken_at < entry.shift.ends_at
+  }
+}
+
+// Whatever route saves an order, it expires at the end of the shift in which it's issued.
+claim never uses access.orders_by except [orders.save]
+
+claim before orders.save(_, _, entry) {
+  any plant.schedule() returned schedule {
+    entry.day == schedule.day_at(entry.issued_at)
+      and entry.shift == schedule.shift_at(entry.issued_at)
+      and entry.issued_at < entry.expires_at
+      and entry.expires_at == entry.shift.ends_at
+  }
+}
+
 fn add_routes(edit router: http.Router<Text>) {
   accounts.add_routes(edit router)
   plant.add_routes(edit router)

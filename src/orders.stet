@@ -46,16 +46,36 @@ pub fn of_day(edit tx: Tx, day: Date) -> List<Order> {
 data NewOrder is Json { rate: Value }
 
 fn issue(supervisor: Supervisor, edit tx: Tx, new: NewOrder) -> Created<Order> {
-  now = Clock.now()
-  (day, shift) = (plant.schedule().day_at(now), plant.schedule().shift_at(now))
-  id = row.required(tx.execute_one<Int>("""
+  claim before save(_, _, entry) {
+    entry.rate == new.rate and last Clock.now() returned now and entry.issued_at == now
+  }
+
+  (now, schedule) = (Clock.now(), plant.schedule())
+  shift = schedule.shift_at(now)
+  entry = Entry {
+    rate: new.rate,
+    issued_at: now,
+    expires_at: shift.ends_at,
+    day: schedule.day_at(now),
+    shift,
+  }
+
+  id = save(edit tx, supervisor, entry)
+  Created(row.required(tx.find<Order>(all_orders(), id)))
+}
+
+pub data Entry { rate: Value, issued_at: Moment, expires_at: Moment, day: Date, shift: Shift }
+
+// Returns the new order's id. The claims in main.stet say what every caller has to pass.
+fn save(edit tx: Tx, supervisor: Supervisor, entry: Entry) -> Int {
+  row.required(tx.execute_one<Int>("""
     insert into {access.orders_by(supervisor)}
       (rate, issuer_id, issued_at, expires_at, day, shift, shift_date)
     values
-      ({new.rate}, {supervisor.caller.id}, {now}, {shift.ends_at}, {day}, {shift.name}, {shift.date})
+      ({entry.rate}, {supervisor.caller.id}, {entry.issued_at}, {entry.expires_at}, {entry.day},
+        {entry.shift.name}, {entry.shift.date})
     returning id
     """))
-  Created(row.required(tx.find<Order>(all_orders(), id)))
 }
 
 // The latest order is either `in_force` or `expired`. Each is null otherwise.

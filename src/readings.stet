@@ -12,6 +12,7 @@ import server/verbs { Verbs }
 import ./access { Person, Readings }
 import ./measures { Measure, Minutes, Value }
 import ./plant
+import ./shifts { Shift }
 
 pub fn add_routes(edit router: http.Router<Text>) {
   router.change("POST /readings", record)
@@ -82,6 +83,18 @@ const max_readings_a_day = 2_000
 
 // Returns when the sample was taken, or fails if the reading is impossible.
 fn NewReading.check(self, now: Moment) -> Moment {
+  spec sampled_at = if @taken_at is some(given) {
+    given.micros()
+  } else {
+    now.micros() - (@minutes else 0) * 60_000_000
+  }
+
+  claim succeeds
+    == (@value <= @measure.most
+      and (@measure == :settled_volume) == (@minutes is not none)
+      and 0 <= sampled_at <= now.micros() + 300_000_000)
+  claim if succeeds { result.micros() == sampled_at }
+
   if @value > @measure.most { fail invalid("value", "can't be over {@measure.most}") }
   if (@measure == :settled_volume) != (@minutes is not none) {
     fail invalid("minutes", "goes with a settled volume, and with nothing else")
@@ -98,22 +111,55 @@ fn invalid(field: Str, take reason: error.Sentence) -> error.Error {
 }
 
 fn record(person: Person, edit tx: Tx, new: NewReading) -> Created<Reading> {
-  now = Clock.now()
+  claim before save(_, _, entry) {
+    entry.measure == new.measure
+      and entry.minutes == new.minutes
+      and entry.value == new.value
+      and (new.taken_at is none or new.taken_at == entry.taken_at)
+  }
+
+  (now, schedule) = (Clock.now(), plant.schedule())
   taken_at = new.check(now)
-  (day, shift) = (plant.schedule().day_at(taken_at), plant.schedule().shift_at(taken_at))
+  day = schedule.day_at(taken_at)
   count = row.required(tx.one<Int>("select count(*) from {access.readings()} where day = {day}"))
   if count >= max_readings_a_day {
     fail error.conflict("That day already has {max_readings_a_day} readings.", code: "day_full")
   }
 
-  id = row.required(tx.execute_one<Int>("""
+  entry = Entry {
+    measure: new.measure,
+    minutes: new.minutes,
+    value: new.value,
+    taken_at,
+    day,
+    shift: schedule.shift_at(taken_at),
+    recorded_at: now,
+  }
+
+  id = save(edit tx, person, entry)
+  Created(find(edit tx, id))
+}
+
+pub data Entry {
+  measure: Measure,
+  minutes: Minutes?,
+  value: Value,
+  taken_at: Moment,
+  day: Date,
+  shift: Shift,
+  recorded_at: Moment,
+}
+
+// Returns the new reading's id. The claims in main.stet say what every caller has to pass.
+fn save(edit tx: Tx, person: Person, entry: Entry) -> Int {
+  row.required(tx.execute_one<Int>("""
     insert into {access.readings_by(person)}
       (measure, minutes, value, taken_at, day, shift, shift_date, recorder_id, recorded_at)
     values
-      ({new.measure}, {new.minutes}, {new.value}, {taken_at}, {day}, {shift.name}, {shift.date}, {person.id}, {now})
+      ({entry.measure}, {entry.minutes}, {entry.value}, {entry.taken_at}, {entry.day},
+        {entry.shift.name}, {entry.shift.date}, {person.id}, {entry.recorded_at})
     returning id
     """))
-  Created(find(edit tx, id))
 }
 
 type Reason = Text where not it.is_blank() and it.char_count() <= 200, "needs 1 to 200 characters"
