@@ -94,3 +94,27 @@ test "the shifts are those of someone who watches the clock" {
 
   expect on_duty is not none
 }
+
+// Each moment is looked up among the changes near its own day, so this checks that those agree.
+fn Schedule.expect_one_shift_at(self, at: Moment) {
+  shift = @shift_at(at)
+  expect shift.starts_at <= at < shift.ends_at
+  expect @shift_at(shift.starts_at) == shift and @shift_at(shift.ends_at - 1us) == shift
+  expect @shift_at(shift.starts_at - 1us).ends_at == shift.starts_at
+  expect @shift_at(shift.ends_at).starts_at == shift.ends_at
+}
+
+test "in every zone, shifts meet with no gap or overlap whenever the clocks change" {
+  set_time_limit(2m)
+  starts = each("all=23:30", "a=00:00,b=01:30,c=02:30")
+  for name in tzdata.names() {
+    schedule = schedule_of(name, starts)
+    var after = Moment.epoch()
+    schedule.expect_one_shift_at(after)
+    while schedule.zone.next_change(after) is some(jump) and jump < moment("2040-01-01T00:00:00Z") {
+      schedule.expect_one_shift_at(jump - 1us)
+      schedule.expect_one_shift_at(jump)
+      after = jump
+    }
+  }
+}
