@@ -58,6 +58,8 @@ pub fn voidings() -> sql.Rows<Voidings> { Voidings.rows().read_only() }
 
 // An operator may void their own readings, and a supervisor anyone's.
 pub fn voidings_by(person: Person, recorder_id: Str) -> sql.Writable<Voidings, sql.Everyone> {
+  claim succeeds == (person.id == recorder_id or person.role >= Role.supervisor.rank())
+
   if person.id != recorder_id and person.role < supervisor_rank {
     fail error.forbidden("Only a supervisor can void someone else's reading.")
   }

@@ -1,5 +1,6 @@
 import keys
 import server/scenarios { anonymous, as_user, kill, start, wait }
+import server/two_worlds
 import ./scene {
   account_path, hire, signed_in, manager, password_of, try_add_account, try_login, with_server,
 }
@@ -88,5 +89,32 @@ test "a new password ends the old one and its sessions" {
     expect renewed.get("/me").status() == 401
     expect try_login("oli", "floc and foam").status() == 401
     expect try_login("oli", "a fresh start").status() == 200
+  })
+}
+
+test "nothing that anyone else is sent depends on what a person's password is" {
+  set_time_limit(5m)
+
+  // A login with the right password is meant to tell. One with a wrong guess is in the scene.
+  two_worlds.run(with_server, except: ["POST /login"], scene: worlds => {
+    (meg, oli, sue) = (manager(), hire("oli", "operator"), hire("sue", "supervisor"))
+    _ = scene.enter(oli, "waste_flow", "100", "2027-03-01T01:00")
+    _ = worlds.secretly_either(
+      owner: oli,
+      outsiders: [meg, sue, anonymous()],
+      () => oli.put(
+        "/me/password",
+        `{"old_password":"the password of oli","password":"floc and foam"}`,
+      ),
+      () => oli.put(
+        "/me/password",
+        `{"old_password":"the password of oli","password":"a much longer secret"}`,
+      ),
+    )
+    _ = try_login("oli", "a wrong guess")
+
+    // Its owner can tell which it is, by signing in with it.
+    _ = oli.post("/login", `{"name":"oli","password":"floc and foam"}`)
+    worlds.also_get(["/days/2027-03-01", "/sheets/2027-03"])
   })
 }

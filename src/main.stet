@@ -43,6 +43,13 @@ claim before orders.save(_, _, entry) {
 }
 
 fn add_routes(edit router: http.Router<Text>) {
+  // Every other route needs a session.
+  claim before http.Router.adds(_, route, _) {
+    route.entry is :credential | :staff
+      or route.text == "POST /login"
+      or route.text == "GET /healthz"
+  }
+
   accounts.add_routes(edit router)
   plant.add_routes(edit router)
   readings.add_routes(edit router)

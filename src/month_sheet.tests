@@ -108,3 +108,17 @@ test "a name can't run as a formula in the regulator's spreadsheet" {
     expect lines_of(manager(), "2027-02", "waste_flow")[0].by == "'=1+1"
   })
 }
+
+test "what someone entered stays on the sheet after they've been demoted and have left" {
+  with_server(() => {
+    (meg, sue) = (manager(), hire("sue", "supervisor"))
+    _ = enter(sue, "waste_flow", "120", "2027-03-01T01:00")
+    _ = void_reading(sue, enter(meg, "waste_flow", "1200", "2027-03-01T02:00"))
+    _ = order_rate(sue, 120)
+    (path, sheet) = (scene.account_path(sue), meg.get("/sheets/2027-03").body)
+    expect meg.put("{path}/role", `{"role":"operator"}`).status() == 204
+    expect meg.put("{path}/disabled", `{"is_disabled":true}`).status() == 204
+    expect meg.get("/sheets/2027-03").body == sheet
+    expect meg.get("/wasting-orders/current").text_at("in_force.issued_by") == "sue"
+  })
+}
