@@ -220,3 +220,35 @@ test "orders on a short night, and on each side of a month's end, are on exactly
     :order,
   ])
 }
+
+test "an order that's cut short twice ends at the earlier time" {
+  play([
+    :restart(Plant { rota: :from_midnight }),
+    :order,
+    :restart(Plant { rota: :three_shifts }),
+    :restart(Plant { rota: :two_shifts }),
+    :restart(Plant { rota: :from_midnight }),
+    :let_pass(8),
+  ])
+}
+
+test "whatever fails, what's accepted is kept, and a retry doesn't add it twice" {
+  set_time_limit(5m)
+  (path, body, listed) = each(
+    ("/readings", `{"measure":"waste_flow","value":150}`, "readings"),
+    ("/wasting-orders", `{"rate":120}`, "wasting_orders"),
+  )
+  with_server(() => {
+    meg = manager()
+    tablet = meg.with_header("idempotency-key", "k")
+    first = simulate(() => tablet.post(path, body))
+    if first.end is :status(201) {
+      expect meg.get("/days/2027-03-01").json_at("{listed}.0") == first.body
+    }
+
+    retry = tablet.post(path, body)
+    sheet = meg.get("/days/2027-03-01")
+    expect retry.status() == 201 and sheet.int_at("{listed}.size") == 1
+    expect sheet.json_at("{listed}.0") == retry.body
+  })
+}
