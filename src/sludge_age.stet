@@ -221,6 +221,9 @@ pub proof fn wasting_is_never_denied(of_day: [Reading], aeration_volume: Value?)
   claim Figures.of(of_day, aeration_volume).sludge_age()
     != :unknown(Unknown { reason: :no_solids_left })
 
+  // The mean flow can't round down to zero.
   total_is_between(of_day, :waste_flow, 0.01, 100_000_000)
+
+  // Nor can the mean solids.
   total_is_between(of_day, :waste_solids, 0.01, 100_000_000)
 }
