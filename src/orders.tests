@@ -1,7 +1,7 @@
 import keys
 import tasks
 import zone
-import server/scenarios { Reply, TestClient, kill, start, wait }
+import server/scenarios { Reply, TestClient, kill, move_clock, start, wait }
 import ./scene { account_path, breaks_rule, hire, manager, order_rate, with_server }
 
 with scenarios, keys.Keys, keys.KeyChecks = scene.database_keys()
@@ -64,6 +64,18 @@ test "when two supervisors issue orders at once, both see the same one in force"
     expect tasks.map_index(2, i => order_rate(crew[i], 100 + i).status()) == [201, 201]
     last = crew[0].get("/days/2027-03-01").json_at("wasting_orders.1")
     expect crew.all(person => current(person).json_at("in_force") == last)
+  })
+}
+
+test "a correction replaces a mistaken order, even if the clock was set back between them" {
+  with_server(() => {
+    sue = hire("sue", "supervisor")
+    _ = order_rate(sue, 1_200)
+    move_clock(-2m)
+    correction = order_rate(sue, 120)
+    wait(5m)
+    expect current(sue).json_at("in_force") == correction.body
+    expect sue.get("/days/2027-03-01").json_at("wasting_orders.1") == correction.body
   })
 }
 
