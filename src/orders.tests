@@ -1,7 +1,8 @@
 import keys
 import tasks
 import zone
-import server/scenarios { Reply, TestClient, kill, move_clock, start, wait }
+import server/scenarios { Reply, TestClient, kill, move_clock, set_peer, start, wait }
+import ./plant_model { moment }
 import ./scene { account_path, breaks_rule, hire, manager, order_rate, with_server }
 
 with scenarios, keys.Keys, keys.KeyChecks = scene.database_keys()
@@ -76,6 +77,56 @@ test "a correction replaces a mistaken order, even if the clock was set back bet
     wait(5m)
     expect current(sue).json_at("in_force") == correction.body
     expect sue.get("/days/2027-03-01").json_at("wasting_orders.1") == correction.body
+  })
+}
+
+// A clock may be wrong by enough to cross a shift change, but these all stay within one day.
+type ClockError = Int where -20 <= it <= 40  // This is in steps of six minutes.
+data Turn { clock_error: ClockError, issues_order: Bool }
+type Turns = List<Turn> where it.size <= 8
+
+test "however the clock jumps, an order that has been replaced is never shown again" (
+  turns: Turns,
+) {
+  set_time_limit(2m)
+  with_server(() => {
+    meg = manager()
+    var issued = List<Reply>(), clock_error = 0
+    for turn in turns {
+      move_clock((turn.clock_error - clock_error) * 6m)
+      clock_error = turn.clock_error
+      if turn.issues_order { issued.push(order_rate(meg, issued.size)) }
+      last = issued.last() else continue
+
+      (shown, now) = (current(meg), Clock.now())
+      (has_begun, has_ended) =
+        (moment(last.text_at("issued_at")) <= now, moment(last.text_at("expires_at")) <= now)
+      expect shown.json_at("in_force")
+        == if has_begun and not has_ended { last.body } else { "null" }
+      expect shown.json_at("expired") == if has_ended { last.body } else { "null" }
+    }
+
+    sheet = meg.get("/days/2027-03-01")
+    for i, order in issued { expect sheet.json_at("wasting_orders.{i}") == order.body }
+  })
+}
+
+// Each of the first order's statements takes a second, and the shift changes during each in turn.
+test "an order that's held up at the end of a shift doesn't replace the next shift's" {
+  head_start = each(0..6) * 1s + 500ms
+  with_server(() => {
+    (sue, sam) = (hire("sue", "supervisor"), hire("sam", "supervisor"))
+    move_clock(moment("2027-03-01T12:00:00Z") - head_start - Clock.now())
+    set_peer("sql", :slow(1s))
+    replies = tasks.map_index(2, i => {
+      if i == 0 { return order_rate(sue, 100) }
+      wait(head_start + 1ms)
+      set_peer("sql", :ok)
+      order_rate(sam, 120)
+    })
+
+    expect replies.all(reply => reply.status() == 201)
+    expect current(sam).json_at("in_force") != "null"
   })
 }
 
