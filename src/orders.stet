@@ -40,7 +40,7 @@ fn all_orders() -> sql.Rows<Order> {
 }
 
 pub fn of_day(edit tx: Tx, day: Date) -> List<Order> {
-  tx.all<Order>("select * from {all_orders()} found where day = {day} order by issued_at, id")
+  tx.all<Order>("select * from {all_orders()} found where day = {day} order by id")
 }
 
 data NewOrder is Json { rate: Value }
@@ -49,6 +49,10 @@ fn issue(supervisor: Supervisor, edit tx: Tx, new: NewOrder) -> Created<Order> {
   claim before save(_, _, entry) {
     entry.rate == new.rate and last Clock.now() returned now and entry.issued_at == now
   }
+
+  // Reading the order that this replaces makes two issues take turns. So one that's held up past a
+  // shift change starts again with the new time, and can't replace a later one once it has expired.
+  _ = find_latest(edit tx)
 
   (now, schedule) = (Clock.now(), plant.schedule())
   shift = schedule.shift_at(now)
@@ -132,12 +136,10 @@ fn Current.at(now: Moment, latest: Order?, schedule: Schedule) -> Current {
   }
 }
 
-// Its expiry is the earliest that any schedule has given it.
-fn find_latest(edit tx: Tx, now: Moment) -> Order? {
-  order = try tx.one<Order>("""
-    select * from {all_orders()} found where issued_at <= {now}
-    order by issued_at desc, id desc limit 1
-    """)
+// This goes by id, since a clock can be set back. Its expiry is the earliest that any schedule has
+// given it.
+fn find_latest(edit tx: Tx) -> Order? {
+  order = try tx.one<Order>("select * from {all_orders()} found order by id desc limit 1")
   early = tx.one<Moment>("""
     select expires_at from {access.early_expiries()} where order_id = {order.id}
     order by expires_at limit 1
@@ -146,15 +148,24 @@ fn find_latest(edit tx: Tx, now: Moment) -> Order? {
 }
 
 fn show_current(_: Person, edit tx: Tx) -> Current {
-  now = Clock.now()
-  Current.at(now, find_latest(edit tx, now), plant.schedule())
+  claim if succeeds {
+    last find_latest(_) returned latest
+      and last Clock.now() returned now
+      and last plant.schedule() returned schedule
+      and result == Current.at(now, latest, schedule)
+  }
+
+  // The clock is read second, or an order that was issued in between would seem to be in the
+  // future.
+  latest = find_latest(edit tx)
+  Current.at(Clock.now(), latest, plant.schedule())
 }
 
 // The server calls this as it starts. If its schedule cuts the latest order short, that's saved, so
 // that a later change of schedule can't put the order back in force.
 pub fn save_early_expiry(edit tx: Tx, schedule: Schedule) {
   now = Clock.now()
-  order = find_latest(edit tx, now) else return
+  order = find_latest(edit tx) else return
   ends_at = schedule.shift_at(order.issued_at).ends_at
   if now >= order.expires_at or ends_at >= order.expires_at { return }
   tx.execute("""
