@@ -180,6 +180,19 @@ test "a restart with an earlier shift change ends the order then" {
   })
 }
 
+test "the sheets say when an order that was cut short really ended" {
+  setting = each(earlier_changes)
+  with_server(() => {
+    meg = manager()
+    _ = order_rate(meg, 120)
+    start([setting])
+    start([scene.usual_zone, scene.usual_shifts])
+    expect meg.get("/days/2027-03-01").text_at("wasting_orders.0.expires_at")
+      == "2027-03-01T11:00:00.000Z"
+    expect meg.get("/sheets/2027-03").contains("It runs until 2027-03-01T05:00:00-06:00")
+  })
+}
+
 test "a new schedule doesn't change when an order expired, if it already has" {
   setting = each(earlier_changes)
   with_server(() => {
