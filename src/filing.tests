@@ -33,7 +33,14 @@ const months: List<Text> = ["2026-10", "2026-11", "2027-02", "2027-03", "2027-04
 
 // A reading or an order, as a month's sheet has it. No two have the same value, unless they're
 // void.
-data Entry { month: Text, filing: Filing, at: Moment, kind: Text, value: Text }
+data Entry {
+  month: Text,
+  filing: Filing,
+  at: Moment,
+  kind: Text,
+  value: Text,
+  expires_at: Moment? = none,
+}
 
 data Model {
   plant: Plant = Plant {},
@@ -53,7 +60,7 @@ fn Sample.taken_at(self) -> Moment {
 }
 
 // Expects the reply to say that it was filed as the model has it. A sheet shows whole seconds.
-fn Model.add(edit self, reply: Reply, at: Moment, kind: Text) {
+fn Model.add(edit self, reply: Reply, at: Moment, kind: Text, expires_at: Moment? = none) {
   filing = @plant.filing(at)
   expect reply.status() == 201 and reply.text_at("day") == "{filing.day}"
   expect reply.text_at("shift") == filing.shift
@@ -65,6 +72,7 @@ fn Model.add(edit self, reply: Reply, at: Moment, kind: Text) {
     at: Moment.from_seconds(at.seconds()),
     kind,
     value: "{@entries.size}.00",
+    expires_at,
   })
 }
 
@@ -90,7 +98,7 @@ fn Model.order(edit self) {
   expect before <= issued_at <= Clock.now()
   expect moment(reply.text_at("expires_at")) == @plant.next_change(issued_at)
   @last_order = (reply.int_at("id"), @plant.next_change(issued_at))
-  @add(reply, issued_at, "wasting_order")
+  @add(reply, issued_at, "wasting_order", @plant.next_change(issued_at))
 }
 
 fn Model.restart(edit self, plant: Plant) {
@@ -98,8 +106,11 @@ fn Model.restart(edit self, plant: Plant) {
   start(plant.settings())
   @plant = plant
   if @last_order is some((id, ends_at)) and Clock.now() < ends_at {
-    issued = @entries.last_where(entry => entry.kind == "wasting_order") else panic("it was added")
-    @last_order = (id, min(ends_at, plant.next_change(issued.at)))
+    place =
+      @entries.find_last_where(entry => entry.kind == "wasting_order") else panic("it was added")
+    expires_at = min(ends_at, plant.next_change(@entries[place].at))
+    @last_order = (id, expires_at)
+    @entries[place].expires_at = expires_at
   }
 }
 
@@ -135,6 +146,7 @@ data SheetLine is csv.Csv {
   shift_date: Date?,
   entry: Text,
   value: Text,
+  note: Text,
 }
 
 fn Model.expect_sheets(self) {
@@ -151,6 +163,7 @@ fn Model.expect_sheets(self) {
         at: moment(line.time),
         kind: line.entry,
         value: line.value,
+        expires_at: line.note.strip_prefix("It runs until ").map(rest => moment(rest.cut(',').0)),
       })
     }
   }
