@@ -105,6 +105,11 @@ fn index_line(day: Date, index: VolumeIndex) -> Line {
 }
 
 fn order_line(order: Order) -> Line {
+  var note = "It runs until {local_time(order.expires_at)}, or the next order."
+  if order.first_expires_at is some(first) {
+    note.add(" A new schedule brought that forward from {local_time(first)}.")
+  }
+
   Line {
     day: order.day,
     time: local_time(order.issued_at),
@@ -114,7 +119,7 @@ fn order_line(order: Order) -> Line {
     value: "{order.rate}",
     unit: Measure.waste_flow.unit,
     by: order.issued_by,
-    note: "It runs until {local_time(order.expires_at)}, or the next order.",
+    note,
   }
 }
 

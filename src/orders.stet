@@ -18,24 +18,32 @@ pub fn add_routes(edit router: http.Router<Text>) {
   router.query("GET /wasting-orders/current", show_current)
 }
 
-// The rate is in m3/d, as the waste flow is.
+// The rate is in m3/d, as the waste flow is. If a new schedule has cut the order short,
+// `first_expires_at` is the expiry that it was issued with.
 pub data Order is Json, Row {
   id: Id<Orders>,
   rate: Value,
   issued_by: Text,
   issued_at: Moment,
   expires_at: Moment,
+  first_expires_at: Moment? = none,
   day: Date,
   shift: Text,
   shift_date: Date,
 }
 
+// An order's expiry is the earliest that any schedule has given it.
 fn all_orders() -> sql.Rows<Order> {
   """
-    select wasting_order.id, rate, issuer.name as issued_by, issued_at, expires_at,
+    select wasting_order.id, rate, issuer.name as issued_by, issued_at,
+      coalesce(early.at, expires_at) as expires_at,
+      case when early.at is not null then expires_at end as first_expires_at,
       day, shift, shift_date
     from {access.orders()}
     join {members_sql.member_names()} issuer on issuer.id = wasting_order.issuer_id
+    left join (
+      select order_id, min(expires_at) as at from {access.early_expiries()} group by order_id
+    ) early on early.order_id = wasting_order.id
     """
 }
 
@@ -136,15 +144,9 @@ fn Current.at(now: Moment, latest: Order?, schedule: Schedule) -> Current {
   }
 }
 
-// This goes by id, since a clock can be set back. Its expiry is the earliest that any schedule has
-// given it.
+// This goes by id, since a clock can be set back.
 fn find_latest(edit tx: Tx) -> Order? {
-  order = try tx.one<Order>("select * from {all_orders()} found order by id desc limit 1")
-  early = tx.one<Moment>("""
-    select expires_at from {access.early_expiries()} where order_id = {order.id}
-    order by expires_at limit 1
-    """)
-  Order { ..order, expires_at: min(order.expires_at, early else order.expires_at) }
+  tx.one<Order>("select * from {all_orders()} found order by id desc limit 1")
 }
 
 fn show_current(_: Person, edit tx: Tx) -> Current {

@@ -189,7 +189,9 @@ test "the sheets say when an order that was cut short really ended" {
     start([scene.usual_zone, scene.usual_shifts])
     expect meg.get("/days/2027-03-01").text_at("wasting_orders.0.expires_at")
       == "2027-03-01T11:00:00.000Z"
-    expect meg.get("/sheets/2027-03").contains("It runs until 2027-03-01T05:00:00-06:00")
+    sheet = meg.get("/sheets/2027-03")
+    expect sheet.contains("It runs until 2027-03-01T05:00:00-06:00")
+    expect sheet.contains("A new schedule brought that forward from 2027-03-01T06:00:00-06:00.")
   })
 }
 
@@ -222,8 +224,11 @@ test "an order that a new schedule cut short doesn't come back with the old sche
     )
     expect breaks_rule("delete from early_expiry", "early_expiry_is_never_deleted")
 
-    // The sheet has the order as it was issued, and the next one runs to the shift's end.
-    expect meg.get("/days/2027-03-01").json_at("wasting_orders.0") == issued.body
+    // The sheet keeps the expiry that it was issued with, and the next one runs to the shift's end.
+    expect meg.get("/days/2027-03-01").json_at("wasting_orders.0") == issued.body.replace(
+      `"expires_at"`,
+      `"expires_at":"2027-03-01T11:00:00.000Z","first_expires_at"`,
+    )
     next = order_rate(meg, 130)
     expect current(meg).json_at("in_force") == next.body
   })
