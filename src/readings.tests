@@ -98,6 +98,20 @@ test "several people can record at once, and together can't overfill a day" {
   })
 }
 
+test "a tablet that fills the day doesn't stop anyone else from recording" {
+  with_server(() => {
+    (oli, pat) = (hire("oli", "operator"), hire("pat", "operator"))
+    _ = enter(oli, "waste_flow", "1", "2027-03-01T01:00")
+    run_sql("""
+      insert into reading (measure, value, taken_at, day, shift, shift_date, recorder_id, recorded_at)
+      select measure, value, taken_at, day, shift, shift_date, recorder_id, recorded_at
+      from reading, generate_series(2, 2000)
+      """)
+    expect enter(oli, "waste_flow", "1", "2027-03-01T01:00").text_at("error") == "day_full"
+    expect enter(pat, "mixed_liquor_solids", "2500", "2027-03-01T02:00").status() == 201
+  })
+}
+
 test "an operator voids their own reading, and a supervisor anyone's" {
   with_server(() => {
     (oli, pat, sue) = (hire("oli", "operator"), hire("pat", "operator"), hire("sue", "supervisor"))
