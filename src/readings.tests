@@ -98,17 +98,47 @@ test "several people can record at once, and together can't overfill a day" {
   })
 }
 
+// This is quicker than entering them.
+fn store_readings(name: Str, count: Int, day: Str) {
+  run_sql("""
+    insert into reading (measure, value, taken_at, day, shift, shift_date, recorder_id, recorded_at)
+    select 'waste_flow', 1, now(), day, 'day', day, id, now()
+    from st_member, generate_series(1, {count}), to_date({day}, 'YYYY-MM-DD') day where name = {name}
+    """)
+}
+
 test "a tablet that fills the day doesn't stop anyone else from recording" {
   with_server(() => {
     (oli, pat) = (hire("oli", "operator"), hire("pat", "operator"))
-    _ = enter(oli, "waste_flow", "1", "2027-03-01T01:00")
-    run_sql("""
-      insert into reading (measure, value, taken_at, day, shift, shift_date, recorder_id, recorded_at)
-      select measure, value, taken_at, day, shift, shift_date, recorder_id, recorded_at
-      from reading, generate_series(2, 2000)
-      """)
+    store_readings("oli", 2_000, "2027-03-01")
     expect enter(oli, "waste_flow", "1", "2027-03-01T01:00").text_at("error") == "day_full"
     expect enter(pat, "mixed_liquor_solids", "2500", "2027-03-01T02:00").status() == 201
+  })
+}
+
+type ByOthers = Int where 0 <= it <= 3_000
+
+// Someone who reads every measure hourly through a double shift, and runs a settleometer test every
+// four hours, enters about 170.
+type ByOnePerson = Int where 0 <= it < 200
+
+test "whatever else is on the sheets, a person can enter a double shift's readings" (
+  by_others: ByOthers,
+  own: ByOnePerson,
+  own_day_before: ByOthers,
+  are_void: Bool,
+) {
+  set_time_limit(2m)
+  with_server(() => {
+    oli = hire("oli", "operator")
+    store_readings("meg", by_others, "2027-03-01")
+    store_readings("oli", own, "2027-03-01")
+    store_readings("oli", own_day_before, "2027-02-28")
+    if are_void {
+      run_sql("insert into voiding select id, 'junk', recorder_id, now() from reading")
+    }
+
+    expect enter(oli, "waste_flow", "1", "2027-03-01T01:00").status() == 201
   })
 }
 
