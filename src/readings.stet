@@ -78,9 +78,6 @@ data NewReading is Json { measure: Measure, minutes: Minutes?, value: Value, tak
 // A tablet's clock may be a little ahead of the server's.
 const clock_tolerance = 5m
 
-// This is far more than people can enter by hand. It bounds the size of a month's sheet.
-const max_readings_a_day = 2_000
-
 // Returns when the sample was taken, or fails if the reading is impossible.
 fn NewReading.check(self, now: Moment) -> Moment {
   spec sampled_at = if @taken_at is some(given) {
@@ -110,6 +107,27 @@ fn invalid(field: Str, take reason: error.Sentence) -> error.Error {
   error.with_field(error.bad_request(reason), field)
 }
 
+// This is far more than people can enter by hand. It bounds the size of a month's sheet.
+const full_day = 2_000
+
+// Each person may have this many even on a full day, so that one account can't shut out the rest.
+const own_share = 200
+
+data Counts is Row { total: Int, own: Int }
+
+fn check_room(edit tx: Tx, person: Person, day: Date) {
+  counts = row.required(tx.one<Counts>("""
+    select count(*) as total, count(*) filter (where recorder_id = {person.id}) as own
+    from {access.readings()} where day = {day}
+    """))
+  if counts.total >= full_day and counts.own >= own_share {
+    fail error.conflict(
+      "That day already has {full_day} readings, and {own_share} or more are yours.",
+      code: "day_full",
+    )
+  }
+}
+
 fn record(person: Person, edit tx: Tx, new: NewReading) -> Created<Reading> {
   claim before save(_, _, entry) {
     entry.measure == new.measure
@@ -121,11 +139,7 @@ fn record(person: Person, edit tx: Tx, new: NewReading) -> Created<Reading> {
   (now, schedule) = (Clock.now(), plant.schedule())
   taken_at = new.check(now)
   day = schedule.day_at(taken_at)
-  count = row.required(tx.one<Int>("select count(*) from {access.readings()} where day = {day}"))
-  if count >= max_readings_a_day {
-    fail error.conflict("That day already has {max_readings_a_day} readings.", code: "day_full")
-  }
-
+  check_room(edit tx, person, day)
   entry = Entry {
     measure: new.measure,
     minutes: new.minutes,

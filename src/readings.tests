@@ -79,25 +79,6 @@ test "a tablet that loses the reply and tries again records one reading" {
   })
 }
 
-test "several people can record at once, and together can't overfill a day" {
-  with_server(() => {
-    crew = [hire("oli", "operator"), hire("pat", "operator"), hire("sue", "supervisor")]
-    all_enter =
-      tasks.map_index(3, i => enter(crew[i], "waste_flow", "1", "2027-02-28T08:00").status())
-    expect all_enter == [201, 201, 201]
-
-    run_sql("""
-      insert into reading (measure, value, taken_at, day, shift, shift_date, recorder_id, recorded_at)
-      select measure, value, taken_at, day, shift, shift_date, recorder_id, recorded_at
-      from (select * from reading limit 1) first, generate_series(4, 1999)
-      """)
-    one_enters =
-      tasks.map_index(3, i => enter(crew[i], "waste_flow", "1", "2027-02-28T09:00").status())
-    expect one_enters.sorted() == [201, 409, 409]
-    expect enter(crew[0], "waste_flow", "1", "2027-02-27T09:00").status() == 201
-  })
-}
-
 // This is quicker than entering them.
 fn store_readings(name: Str, count: Int, day: Str) {
   run_sql("""
@@ -105,6 +86,24 @@ fn store_readings(name: Str, count: Int, day: Str) {
     select 'waste_flow', 1, now(), day, 'day', day, id, now()
     from st_member, generate_series(1, {count}), to_date({day}, 'YYYY-MM-DD') day where name = {name}
     """)
+}
+
+test "several people can record at once, and together can't overfill a day" {
+  with_server(() => {
+    crew = [hire("oli", "operator"), hire("pat", "operator"), hire("sue", "supervisor")]
+    all_enter =
+      tasks.map_index(3, i => enter(crew[i], "waste_flow", "1", "2027-02-28T08:00").status())
+    expect all_enter == [201, 201, 201]
+
+    for (name, count) in [("oli", 1_598), ("pat", 199), ("sue", 199)] {
+      store_readings(name, count, "2027-02-28")
+    }
+
+    one_enters =
+      tasks.map_index(3, i => enter(crew[i], "waste_flow", "1", "2027-02-28T09:00").status())
+    expect one_enters.sorted() == [201, 409, 409]
+    expect enter(crew[0], "waste_flow", "1", "2027-02-27T09:00").status() == 201
+  })
 }
 
 test "a tablet that fills the day doesn't stop anyone else from recording" {
@@ -139,6 +138,16 @@ test "whatever else is on the sheets, a person can enter a double shift's readin
     }
 
     expect enter(oli, "waste_flow", "1", "2027-03-01T01:00").status() == 201
+  })
+}
+
+test "someone on two tablets can't go past their share of a full day" {
+  with_server(() => {
+    oli = hire("oli", "operator")
+    store_readings("meg", 2_000, "2027-03-01")
+    store_readings("oli", 199, "2027-03-01")
+    statuses = tasks.map_index(2, _ => enter(oli, "waste_flow", "1", "2027-03-01T01:00").status())
+    expect statuses.sorted() == [201, 409]
   })
 }
 

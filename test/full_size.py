@@ -55,12 +55,13 @@ def timed_get(path, token):
 
 
 def fill_quarter():
-    """Gives each day 1,000 settled volumes and 1,000 solids readings, the most pairs possible."""
+    """Gives each day 1,000 settled volumes and 1,000 solids readings, the most pairs possible. The last
+    has as many again, as if ten more people had each used their share of a full day."""
     statement = """
         insert into reading (measure, minutes, value, taken_at, day, shift, shift_date, recorder_id, recorded_at)
-        select measure, minutes, value, (day + n * interval '80 s') at time zone 'UTC', day, 'day', day, id, now()
+        select measure, minutes, value, (day + n * interval '40 s') at time zone 'UTC', day, 'day', day, id, now()
         from st_member, generate_series(timestamp '2025-10-01', '2025-12-31', '1 day') day,
-          generate_series(0, 999) n,
+          generate_series(0, case when day = '2025-12-31' then 1999 else 999 end) n,
           (values ('settled_volume', 30, 300), ('mixed_liquor_solids', null, 2500)) kind (measure, minutes, value);
         analyze reading
         """
@@ -86,11 +87,11 @@ try:
     assert len(json.loads(call("GET", "/days/2026-01-05", token))["readings"]) == 300
 
     fill_quarter()
-    assert len(json.loads(timed_get("/days/2025-12-31", token))["readings"]) == 2000
+    assert len(json.loads(timed_get("/days/2025-12-31", token))["readings"]) == 4000
     days = json.loads(timed_get("/trend?days=92&to=2025-12-31", token))["days"]
-    assert [index["ml_per_g"] for day in days for index in day["volume_indexes"]] == [120] * 92_000
+    assert [index["ml_per_g"] for day in days for index in day["volume_indexes"]] == [120] * 93_000
     lines = list(csv.DictReader(io.StringIO(timed_get("/sheets/2025-12", token))))
-    assert len(lines) == 31 * (2000 + 1000 + 1)
+    assert len(lines) == 32 * (2000 + 1000) + 31
     assert all(line["value"] == "120" for line in lines if line["entry"] == "sludge_volume_index")
 finally:
     server.kill()
