@@ -3,7 +3,7 @@ import tasks
 import zone
 import server/scenarios { Reply, TestClient, kill, move_clock, set_peer, start, wait }
 import ./plant_model { moment }
-import ./scene { account_path, breaks_rule, hire, manager, order_rate, with_server }
+import ./scene { account_path, breaks_rule, hire, manager, order_rate, run_sql, with_server }
 
 with scenarios, keys.Keys, keys.KeyChecks = scene.database_keys()
 
@@ -127,6 +127,24 @@ test "an order that's held up at the end of a shift doesn't replace the next shi
 
     expect replies.all(reply => reply.status() == 201)
     expect current(sam).json_at("in_force") != "null"
+  })
+}
+
+// This is quicker than issuing them.
+fn store_orders(name: Str, count: Int) {
+  run_sql("""
+    insert into wasting_order (rate, issuer_id, issued_at, expires_at, day, shift, shift_date)
+    select 1, id, now(), now() + interval '1 minute', '2027-03-01', 'night', '2027-02-28'
+    from st_member, generate_series(1, {count}) where name = {name}
+    """)
+}
+
+test "a terminal that keeps issuing orders is stopped, and others can still issue them" {
+  with_server(() => {
+    (sue, sam) = (hire("sue", "supervisor"), hire("sam", "supervisor"))
+    store_orders("sue", 3_000)
+    expect order_rate(sue, 120).status() == 409
+    expect order_rate(sam, 120).status() == 201
   })
 }
 
