@@ -33,8 +33,8 @@ def start():
     raise AssertionError("the server didn't start")
 
 
-def call(method, path, token=None, body=None):
-    """Returns the text of the reply, which has to be a success."""
+def send(method, path, token, body):
+    """Returns the status and the text of the reply."""
     headers = {"Content-Type": "application/json"}
     if token:
         headers["Authorization"] = f"Bearer {token}"
@@ -43,8 +43,24 @@ def call(method, path, token=None, body=None):
     response = connection.getresponse()
     text = response.read().decode("utf-8-sig")
     connection.close()
-    assert response.status in (200, 201), (method, path, response.status, text)
+    return response.status, text
+
+
+def call(method, path, token=None, body=None):
+    """Returns the text of the reply, which has to be a success."""
+    status, text = send(method, path, token, body)
+    assert status in (200, 201), (method, path, status, text)
     return text
+
+
+def flood(path, token, body):
+    """Repeats a request until the day has no room for it, and returns how many were accepted."""
+    for accepted in range(3000):
+        status, text = send("POST", path, token, body)
+        if status != 201:
+            assert json.loads(text)["error"] == "day_full", (path, status, text)
+            return accepted
+    raise AssertionError(f"nothing stops one account from filling a sheet by {path}")
 
 
 def timed_get(path, token):
@@ -54,16 +70,21 @@ def timed_get(path, token):
     return text
 
 
-def fill_quarter():
+def fill_quarter(orders_a_day):
     """Gives each day 1,000 settled volumes and 1,000 solids readings, the most pairs possible. The last
-    has as many again, as if ten more people had each used their share of a full day."""
-    statement = """
+    has as many again, as if ten more people had each used their share of a full day. Each day
+    of December gets its orders too."""
+    statement = f"""
         insert into reading (measure, minutes, value, taken_at, day, shift, shift_date, recorder_id, recorded_at)
         select measure, minutes, value, (day + n * interval '40 s') at time zone 'UTC', day, 'day', day, id, now()
         from st_member, generate_series(timestamp '2025-10-01', '2025-12-31', '1 day') day,
           generate_series(0, case when day = '2025-12-31' then 1999 else 999 end) n,
           (values ('settled_volume', 30, 300), ('mixed_liquor_solids', null, 2500)) kind (measure, minutes, value);
-        analyze reading
+        insert into wasting_order (rate, issuer_id, issued_at, expires_at, day, shift, shift_date)
+        select n, id, (day + interval '8 h') at time zone 'UTC', (day + interval '18 h') at time zone 'UTC', day, 'day', day
+        from st_member, generate_series(timestamp '2025-12-01', '2025-12-31', '1 day') day,
+          generate_series(1, {orders_a_day}) n;
+        analyze reading, wasting_order
         """
     subprocess.run(["psql", "-q", "-v", "ON_ERROR_STOP=1", "-c", statement, os.environ["DATABASE_URL"]], check=True)
 
@@ -86,12 +107,15 @@ try:
     server = start()
     assert len(json.loads(call("GET", "/days/2026-01-05", token))["readings"]) == 300
 
-    fill_quarter()
+    # Whatever adds a line to a sheet has a limit, and the sheet can be had with every day at it.
+    assert flood("/readings", token, reading) == 2000 - 300
+    orders_a_day = 10 * flood("/wasting-orders", token, {"rate": 120})  # That's from ten supervisors.
+    fill_quarter(orders_a_day)
     assert len(json.loads(timed_get("/days/2025-12-31", token))["readings"]) == 4000
     days = json.loads(timed_get("/trend?days=92&to=2025-12-31", token))["days"]
     assert [index["ml_per_g"] for day in days for index in day["volume_indexes"]] == [120] * 93_000
     lines = list(csv.DictReader(io.StringIO(timed_get("/sheets/2025-12", token))))
-    assert len(lines) == 32 * (2000 + 1000) + 31
+    assert len(lines) == 32 * (2000 + 1000) + 31 * (orders_a_day + 1)
     assert all(line["value"] == "120" for line in lines if line["entry"] == "sludge_volume_index")
 finally:
     server.kill()
