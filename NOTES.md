@@ -20,6 +20,7 @@
 - A reading's `taken_at` is when its sample was drawn, so all the readings of one settleometer test share it. If it's left out, it's now, less the `minutes` of a settled volume. It can't be before 1970, or over five minutes ahead.
 - A value has at most two decimal places, and `minutes` is from 0 to 1,440.
 - A day is full at 2,000 readings, counting those that are void. It then only takes them from people who have fewer than 200 on it.
+- Each supervisor can issue 200 orders a day.
 - A voided reading stays on the sheets with who voided it and why, and nothing is worked out from it. Voiding can't be undone, so enter the reading again.
 - Of two solids readings that are equally near a settled volume, the later entry is used. If the nearest is zero, the index is refused, and doesn't move on to the next.
 - A day's figure for a flow or for solids is the plain mean of its readings, to two places. So a plant that wastes in batches should record the waste flow as a daily rate.

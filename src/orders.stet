@@ -1,4 +1,5 @@
 // Wasting orders, which tell the crew what rate to pump until the shift changes.
+import error
 import json { Json }
 import sql { Row }
 import time { Date }
@@ -53,6 +54,19 @@ pub fn of_day(edit tx: Tx, day: Date) -> List<Order> {
 
 data NewOrder is Json { rate: Value }
 
+// This is far more than anyone needs. It bounds the size of a month's sheet, and it's for each
+// supervisor, so that one can't shut out the rest.
+const max_orders_a_day = 200
+
+fn check_room(edit tx: Tx, supervisor: Supervisor, day: Date) {
+  count = row.required(tx.one<Int>("""
+    select count(*) from {access.orders()} where day = {day} and issuer_id = {supervisor.caller.id}
+    """))
+  if count >= max_orders_a_day {
+    fail error.conflict("You've already issued {max_orders_a_day} orders today.", code: "day_full")
+  }
+}
+
 fn issue(supervisor: Supervisor, edit tx: Tx, new: NewOrder) -> Created<Order> {
   claim before save(_, _, entry) {
     entry.rate == new.rate and last Clock.now() returned now and entry.issued_at == now
@@ -72,6 +86,7 @@ fn issue(supervisor: Supervisor, edit tx: Tx, new: NewOrder) -> Created<Order> {
     shift,
   }
 
+  check_room(edit tx, supervisor, entry.day)
   id = save(edit tx, supervisor, entry)
   Created(row.required(tx.find<Order>(all_orders(), id)))
 }

@@ -148,6 +148,16 @@ test "a terminal that keeps issuing orders is stopped, and others can still issu
   })
 }
 
+test "a supervisor has 200 orders a day, even from two terminals at once" {
+  with_server(() => {
+    meg = manager()
+    store_orders("meg", 199)
+    expect tasks.map_index(2, _ => order_rate(meg, 120).status()).sorted() == [201, 409]
+    move_clock(24h)
+    expect order_rate(manager(), 120).status() == 201
+  })
+}
+
 test "a late retry of an order doesn't put it in force on the next shift" {
   with_server(() => {
     sue = hire("sue", "supervisor").with_header("idempotency-key", "k")
