@@ -1,5 +1,5 @@
 import keys
-import server/scenarios { anonymous, as_user, kill, start, wait }
+import server/scenarios { TestClient, anonymous, as_user, kill, start, wait }
 import server/two_worlds
 import ./scene {
   account_path, hire, signed_in, manager, password_of, try_add_account, try_login, with_server,
@@ -70,6 +70,21 @@ test "the first manager can disable another, but not the other way round" {
     expect max.put("{account_path(meg)}/disabled", `{"is_disabled":true}`).status() == 403
     expect max.put("{account_path(meg)}/password", `{"password":"now it's mine"}`).status() == 403
     expect meg.put("{account_path(max)}/disabled", `{"is_disabled":true}`).status() == 204
+  })
+}
+
+// Restarts the server with settings that name a manager, and returns them, signed in.
+fn appoint(name: Str) -> TestClient {
+  start(["MANAGER_NAME={name}", "MANAGER_PASSWORD={password_of(name)}"])
+  signed_in(name)
+}
+
+test "when the first manager leaves, their successor can shut them out" {
+  with_server(() => {
+    meg = manager()
+    path = account_path(meg)
+    expect appoint("max").put("{path}/disabled", `{"is_disabled":true}`).status() == 204
+    expect meg.get("/me").status() == 401
   })
 }
 
