@@ -88,6 +88,35 @@ test "when the first manager leaves, their successor can shut them out" {
   })
 }
 
+type Staffing = appoint_by_settings | hire_manager | restart
+type Staffings = List<Staffing> where it.size <= 5
+
+test "whoever has come before, the manager that the settings last added can shut them all out" (
+  history: Staffings,
+) {
+  set_time_limit(2m)
+  with_server(() => {
+    var head = manager(), others = List<TestClient>()
+    for i, step in history {
+      match step {
+        :appoint_by_settings => others.push(replace(edit head, appoint("m{i}")))
+        :hire_manager => {
+          expect try_add_account(head, "m{i}", "manager").status() == 201
+          others.push(signed_in("m{i}"))
+        }
+        :restart => start([])
+      }
+    }
+
+    expect head.get("/me").text_at("role") == "manager"
+    for other in others {
+      expect other.put("{account_path(head)}/disabled", `{"is_disabled":true}`).status() == 403
+      expect head.put("{account_path(other)}/disabled", `{"is_disabled":true}`).status() == 204
+      expect other.get("/me").status() == 401
+    }
+  })
+}
+
 test "a new password ends the old one and its sessions" {
   with_server(() => {
     oli = hire("oli", "operator")
