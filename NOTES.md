@@ -30,5 +30,5 @@
 - The moment of a shift change belongs to the shift that starts. If the clocks skip a shift's start, it starts at the jump, and if they repeat it, the first time.
 - The order that was saved last replaces the others, whatever their times of issue say. While a server's clock is behind that order's time of issue, it shows no order at all.
 - A new schedule or time zone leaves stored readings in their days and shifts. It can end the order in force sooner, but never later, and leaves alone one that has expired. Going back to the old schedule doesn't undo that, so the supervisor has to issue the order again. The sheets show such an order with its earlier expiry, and with the one that it was issued with, as `first_expires_at`.
-- A manager can only change the accounts of those below them. The first manager is above the others.
+- A manager can only change the accounts of those below them. One who's added by the `MANAGER_` settings is above everyone who has an account by then, and any manager who's added through the API.
 - Days and months before 1900 can't be asked for.

@@ -20,17 +20,21 @@ pub fn Role.rank(self) -> Int { Int(self) }
 pub const supervisor_rank = 1
 claim supervisor_rank == Role.supervisor.rank()
 
-// The first manager outranks the others, and so can disable them or reset their passwords.
-pub const first_manager_rank = Role.manager.rank() + 1
+// A manager who was added by the settings has a rank above the usual one.
+pub type Rank = Int where it >= 0
 
-pub table role_with_rank(rank: Int) -> Role {
-  2 or 3 => :manager
-  1      => :supervisor
-  else   => :operator
+pub table role_with_rank(rank: Rank) -> Role {
+  0    => :operator
+  1    => :supervisor
+  else => :manager
 }
 
 claim every role: Role { role_with_rank(role.rank()) == role }
-claim role_with_rank(first_manager_rank) == :manager
+
+// The role that's shown is the highest whose routes the person may use.
+claim every rank: Rank {
+  role_with_rank(rank).rank() == min(rank, Role.manager.rank())
+}
 
 // A handler's first parameter is one of these.
 pub type Person = http.SignedIn<Text>

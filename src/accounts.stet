@@ -36,13 +36,12 @@ pub fn identify(request: http.SignInRequest) -> auth.SignIn<Text> {
   members_sql.identify_caller(request, accounts)
 }
 
-pub fn add_first_manager() {
-  members.add_admin_from_env(
-    "MANAGER_NAME",
-    "MANAGER_PASSWORD",
-    accounts,
-    access.first_manager_rank,
-  )
+// Does nothing if the settings have used that name before. A new manager outranks everyone, and so
+// can disable them or reset their passwords, even if they were added in this way too.
+pub fn add_manager_from_settings() {
+  highest = members_sql.list().items.map(member => member.role).max() else 0
+  rank = max(highest, Role.manager.rank()) + 1
+  members.add_admin_from_env("MANAGER_NAME", "MANAGER_PASSWORD", accounts, rank)
 }
 
 data Account is Json { id: Text, name: Text, role: Role, is_disabled: Bool }

@@ -74,7 +74,7 @@ fn main() {
   var opened = db.open_from_settings(db.all_serializable())
   opened.migrate<database.Migrations>()
   with Db = opened {
-    accounts.add_first_manager()
+    accounts.add_manager_from_settings()
     db.transaction(tx => orders.save_early_expiry(edit tx, schedule))
   }
 
