@@ -82,6 +82,16 @@ test "an age says so if it leaves out the effluent" {
   })
 }
 
+test "a sheet doesn't say that no solids left without saying that the effluent wasn't read" {
+  with_server(() => {
+    meg = manager()
+    _ = enter(meg, "waste_flow", "0", "2027-02-28T08:00")
+    _ = enter(meg, "influent_flow", "20000", "2027-02-28T08:00")
+    expect lines_of(meg, "2027-02", "sludge_age")[27].note
+      == "The readings show no solids leaving. Effluent solids weren't read, and aren't counted."
+  })
+}
+
 test "this month's sheet has the orders and the voided readings, and stops at today" {
   with_server(() => {
     meg = manager()
