@@ -1,5 +1,7 @@
 import keys
 import server/scenarios { TestClient, anonymous }
+import ./measures { Value }
+import ./sludge_age { Figures }
 import ./scene {
   enter, enter_settled, enter_usual_day, hire, manager, order_rate, try_add_account, signed_in,
   void_reading, with_server,
@@ -90,6 +92,26 @@ test "a sheet doesn't say that no solids left without saying that the effluent w
     expect lines_of(meg, "2027-02", "sludge_age")[27].note
       == "The readings show no solids leaving. Effluent solids weren't read, and aren't counted."
   })
+}
+
+fn any_figure() -> Value? { each(none, some(Value(0)), some(Value(100))) }
+
+test "whatever a sheet says about the solids that left, it says if it didn't count the effluent" {
+  figures = Figures {
+    mixed_liquor_solids: any_figure(),
+    waste_solids: any_figure(),
+    effluent_solids: any_figure(),
+    influent_flow: any_figure(),
+    waste_flow: any_figure(),
+    aeration_volume: any_figure(),
+  }
+
+  day = time.date(Moment.epoch())
+  summary = Summary { day, figures, volume_indexes: [], sludge_age: figures.sludge_age() }
+  line = age_line(summary, is_over: each(true, false))
+  is_a_finding = line.value != "unknown" or line.note.contains("no solids leaving")
+  expect line.note.contains("Effluent solids weren't read")
+    == (is_a_finding and figures.effluent_solids is none)
 }
 
 test "this month's sheet has the orders and the voided readings, and stops at today" {
