@@ -132,10 +132,6 @@ fn age_line(summary: Summary, is_over: Bool) -> Line {
       // This may have been recorded in an earlier month, and so not be on the sheet.
       volume = summary.figures.aeration_volume else panic("an age needs the volume")
       notes.push("The aeration volume is {volume} m3.")
-      if not age.counts_effluent {
-        notes.push("Effluent solids weren't read, and aren't counted.")
-      }
-
       "{age.days}"
     }
     :unknown(why) => {
@@ -145,6 +141,11 @@ fn age_line(summary: Summary, is_over: Bool) -> Line {
       )
       "unknown"
     }
+  }
+
+  lacks_reading = summary.sludge_age is :unknown(why) and why.reason == :missing_reading
+  if summary.figures.effluent_solids is none and not lacks_reading {
+    notes.push("Effluent solids weren't read, and aren't counted.")
   }
 
   if not is_over { notes.push("The day isn't over.") }

@@ -61,7 +61,8 @@ test "a refused index and an unknown age are words, and not numbers" {
     expect ages.size == 28
     expect ages[25] == "unknown: There's no reading of waste_flow."
     expect ages[26] == "10.0: The aeration volume is 4000.00 m3."
-    expect ages[27] == "unknown: The readings show no solids leaving."
+    expect ages[27]
+      == "unknown: The readings show no solids leaving. Effluent solids weren't read, and aren't counted."
   })
 }
 
