@@ -1,6 +1,7 @@
 import json
 import keys
 import server/access_test { Customer }
+import server/request_search
 import server/scenarios
 import server/test_db
 import ./measures
@@ -71,4 +72,9 @@ test "every route but the login and the health check needs a session" {
       }
     }
   })
+}
+
+test "no run of requests gets a 500 or breaks a rule of the database" (seed: request_search.Seed) {
+  set_time_limit(5m)
+  request_search.run(with_server, seed, set_up_crew)
 }
