@@ -6,6 +6,11 @@
 - **Which sludge age?** It's taken as the solids under aeration over the solids that leave in a day, in the waste and the effluent. Solids in the clarifiers aren't counted. On a day with no effluent solids reading, only the waste is counted, and the sheet says so.
 - **Which two readings give an index?** A 30-minute settled volume, and the mixed liquor solids that were sampled nearest to it on the same day.
 - **What's a day?** A calendar day in the plant's time zone, since the regulator's months are calendar months. So a night shift's readings can be on two days' sheets.
+- **Did no solids leave, if nothing was wasted and the effluent wasn't read?** The reason given is that none left, and the CSV adds that the effluent isn't counted. The alternative is to name the effluent solids as missing. The same reason is given if a waste flow's mean is under 0.005 m3/d, and so rounds to zero. The age is unknown either way.
+- **Should a month ever be closed?** None is. An operator can add a reading to any day since 1970, or void an old one of their own, and so change a sheet that the regulator already has. One account can also store 2,000 readings on each of those days, and tens of thousands of voided aeration volumes slow every later trend by seconds. The alternative is a cut-off, past which only a supervisor may.
+- **Are the daily limits right?** The spec has none. Those below keep a month's sheet small enough to download.
+- **May a settled volume be entered before its minutes have passed?** It may, if it has a `taken_at`. Refusing it would catch a tablet that sends the time of the reading, and not of the sample.
+- **Who changes the schedule?** Whoever starts a copy of the server, since each has its own settings. A mistyped schedule can end the order in force, even if that copy then fails to start. Copies with different schedules disagree about shifts, and about an order that's issued while both run. The alternative is one schedule in the database, which a manager changes.
 - **Which units, and what layout does the regulator want?** The spec gives neither. Units are metric, and the plant is one aeration system.
 
 ## Rules that must always hold
@@ -24,7 +29,7 @@
 - A voided reading stays on the sheets with who voided it and why, and nothing is worked out from it. Voiding can't be undone, so enter the reading again.
 - Of two solids readings that are equally near a settled volume, the later entry is used. If the nearest is zero, the index is refused, and doesn't move on to the next.
 - A day's figure for a flow or for solids is the plain mean of its readings, to two places. So a plant that wastes in batches should record the waste flow as a daily rate.
-- A missing reading is never taken for a zero: the age is unknown, and names what's missing. Waste solids aren't needed on a day whose waste flow is zero, nor the influent flow on a day with no reading of the effluent solids. If the figures show that no solids left, that's the reason given, even if the mixed liquor solids or the aeration volume are missing too.
+- Apart from the effluent solids, a missing reading is never taken for a zero: the age is unknown, and names what's missing. Waste solids aren't needed on a day whose waste flow is zero, nor the influent flow on a day with no reading of the effluent solids. If the figures show that no solids left, that's the reason given, even if the mixed liquor solids or the aeration volume are missing too.
 - If more is wasted than comes in, the effluent's flow is zero.
 - Indexes and ages follow late entries and voidings, so a month's sheet can change after it's downloaded. Each reading on it shows when it was entered.
 - The moment of a shift change belongs to the shift that starts. If the clocks skip a shift's start, it starts at the jump, and if they repeat it, the first time.
