@@ -76,5 +76,5 @@ test "every route but the login and the health check needs a session" {
 
 test "no run of requests gets a 500 or breaks a rule of the database" (seed: request_search.Seed) {
   set_time_limit(5m)
-  request_search.run(with_server, seed, set_up_crew)
+  request_search.run(with_server, seed, set_up_crew, requests: 75)
 }
