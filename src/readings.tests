@@ -1,8 +1,8 @@
 import keys
 import tasks
-import server/scenarios { anonymous, kill, start }
+import server/scenarios { Reply, anonymous, kill, start }
 import server/test_db
-import ./scene { breaks_rule, run_sql, void_reading, enter, hire, manager, with_server }
+import ./scene { breaks_rule, run_sql, void_reading, enter, hire, manager, set_clock, with_server }
 
 with scenarios, Keys, keys.KeyChecks = scene.database_keys()
 
@@ -172,6 +172,94 @@ test "when two people void a reading at once, one of them is told that it's alre
     crew = [hire("oli", "operator"), hire("sue", "supervisor")]
     added = enter(crew[0], "waste_flow", "1500", "2027-02-28T08:00")
     expect tasks.map_index(2, i => void_reading(crew[i], added).status()).sorted() == [200, 409]
+  })
+}
+
+fn is_too_late(reply: Reply) -> Bool {
+  reply.status() == 403 and reply.text_at("error") == "too_late"
+}
+
+test "an operator who types last year's date can't change that sheet, and a supervisor can" {
+  with_server(() => {
+    set_clock("2027-01-15T10:00:00")
+    (meg, oli, sue) = (manager(), hire("oli", "operator"), hire("sue", "supervisor"))
+    for (measure, value) in [
+      ("aeration_volume", "4000"),
+      ("mixed_liquor_solids", "2500"),
+      ("waste_flow", "100"),
+      ("waste_solids", "8000"),
+    ] {
+      expect enter(meg, measure, value, "2026-01-15T08:00").status() == 201
+    }
+
+    expect meg.get("/days/2026-01-15").json_at("sludge_age.days") == "12.5"
+    filed = meg.get("/sheets/2026-01").body
+    refused = enter(oli, "waste_flow", "300", "2026-01-15T09:00")
+    expect is_too_late(refused)
+    expect refused.text_at("message").contains("2026-01-15")
+    expect refused.text_at("message").contains("supervisor can")
+    expect meg.get("/sheets/2026-01").body == filed
+
+    expect enter(sue, "waste_flow", "300", "2026-01-15T09:00").status() == 201
+    expect meg.get("/days/2026-01-15").json_at("sludge_age.days") == "6.3"
+  })
+}
+
+test "an operator can go back seven of the plant's days, and a bad field is reported first" {
+  with_server(() => {
+    set_clock("2027-01-15T10:00:00")
+    oli = hire("oli", "operator")
+    expect enter(oli, "return_flow", "1", "2027-01-08T00:00").status() == 201
+    expect is_too_late(
+      oli.post("/readings", `{"measure":"return_flow","value":1,"taken_at":"2027-01-08T05:59:59Z"}`)
+    )
+    bad = oli.post(
+      "/readings",
+      `{"measure":"settled_volume","minutes":30,"value":1001,"taken_at":"2027-01-08T05:59:59Z"}`,
+    )
+    expect bad.status() == 400 and bad.text_at("field") == "value"
+  })
+}
+
+test "from the 8th, only a supervisor can void last month's reading" {
+  with_server(() => {
+    set_clock("2027-02-07T20:00:00")
+    (oli, sue) = (hire("oli", "operator"), hire("sue", "supervisor"))
+    first = enter(oli, "waste_flow", "100", "2027-01-31T08:00")
+    second = enter(oli, "waste_flow", "300", "2027-01-31T09:00")
+
+    set_clock("2027-02-07T23:59:59")
+    expect void_reading(oli, first).status() == 200
+
+    set_clock("2027-02-08T00:00:00")
+    refused = void_reading(oli, second)
+    expect is_too_late(refused)
+    expect refused.text_at("message").contains("2027-01-31")
+    expect refused.text_at("message").contains("supervisor can")
+    expect oli.get("/days/2027-01-31").json_at("figures.waste_flow") == "300.00"
+    expect void_reading(sue, second).status() == 200
+  })
+}
+
+test "a retry of a reading or a voiding that was in time gets the first reply after midnight" {
+  with_server(() => {
+    set_clock("2027-01-15T23:59:00")
+    oli = hire("oli", "operator")
+    (recording, voiding) =
+      (oli.with_header("idempotency-key", "r"), oli.with_header("idempotency-key", "v"))
+    added = enter(recording, "return_flow", "1", "2027-01-08T08:00")
+    voided = void_reading(voiding, added)
+    expect added.status() == 201 and voided.status() == 200
+
+    set_clock("2027-01-16T00:01:00")
+    added_again = enter(recording, "return_flow", "1", "2027-01-08T08:00")
+    expect added_again.status() == 201 and added_again.body == added.body
+    voided_again = void_reading(voiding, added)
+    expect voided_again.status() == 200 and voided_again.body == voided.body
+
+    afresh = oli.with_header("idempotency-key", "new")
+    expect is_too_late(enter(afresh, "return_flow", "1", "2027-01-08T08:00"))
+    expect oli.get("/days/2027-01-08").int_at("readings.size") == 1
   })
 }
 

@@ -5,10 +5,11 @@ import json
 import keys { FakeKeys }
 import sql
 import server/db { Schema }
-import server/scenarios { Reply, TestClient, anonymous, as_user }
+import server/scenarios { Reply, TestClient, anonymous, as_user, move_clock }
 import server/test_db
 import ./database
 import ./main
+import ./plant_model
 
 pub const usual_zone: Text = "PLANT_TIME_ZONE=America/Chicago"
 pub const usual_shifts: Text = "SHIFTS=day=06:00,evening=14:00,night=22:00"
@@ -45,6 +46,9 @@ pub fn hire(name: Str, role: Str) -> TestClient {
 }
 
 pub fn account_path(person: TestClient) -> Text { "/accounts/{person.get("/me").text_at("id")}" }
+
+// `at` is a time on the plant's clocks in winter, such as "2027-01-15T10:00:00".
+pub fn set_clock(at: Str) { move_clock(plant_model.moment("{at}-06:00") - Clock.now()) }
 
 // `at` is a time on the plant's clocks in winter, such as "2027-02-28T08:00".
 pub fn enter(by: TestClient, measure: Str, value: Str, at: Str) -> Reply {
