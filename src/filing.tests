@@ -3,25 +3,32 @@ import csv
 import json
 import keys
 import time { Date }
-import server/scenarios { Reply, kill, start, wait }
+import server/scenarios { Reply, TestClient, kill, start, wait }
 import ./plant_model { Filing, Place, Plant, Rota, last_quarter_hour, moment }
-import ./scene { manager, order_rate, with_server }
+import ./scene { hire, is_too_late, manager, order_rate, signed_in, with_server }
 
 with scenarios, keys.Keys, keys.KeyChecks = scene.database_keys()
 
-// The 32 hours around the end of a month, or before the present. Chicago's clocks go back on the
-// first of November.
-type Period = end_of_october | end_of_february | lately
+// The 32 hours around the end of a month, or before the present, or before this time last week.
+// Chicago's clocks go back on the first of November.
+type Period = end_of_october | end_of_february | lately | a_week_ago
 type Quarters = Int where 0 <= it <= 128
 
 // A sample is taken on a quarter of an hour, or a microsecond before it.
 data Sample { period: Period, quarters: Quarters, is_just_before: Bool = false }
 
+type Who = operator | manager
+
+fn Who.client(self) -> TestClient {
+  if self == :operator { signed_in("oli") } else { manager() }
+}
+
 type Action =
-  | record(Sample)
-  | void_last
+  | record(Who, Sample)
+  | void_last(Who)
   | order
   | let_pass(Quarters)
+  | skip_to_end_of_march_7
   | skip_to_summer_time
   | skip_to_end_of_march
   | restart(Plant)
@@ -45,8 +52,8 @@ data Entry {
 data Model {
   plant: Plant = Plant {},
   entries: List<Entry> = [],
-  last_reading: (Int, Size)? = none,  // Its id, and its place in `entries`.
-  last_order: (Int, Moment)? = none,  // Its id, and when it stops being in force.
+  last_reading: (Int, Size, Who)? = none,  // Its id, its place in `entries`, and its recorder.
+  last_order: (Int, Moment)? = none,       // Its id, and when it stops being in force.
 }
 
 fn Sample.taken_at(self) -> Moment {
@@ -54,6 +61,7 @@ fn Sample.taken_at(self) -> Moment {
     :end_of_october => moment("2026-10-31T12:00:00Z")
     :end_of_february => moment("2027-02-28T00:00:00Z")
     :lately => last_quarter_hour(Clock.now()) - 32h
+    :a_week_ago => last_quarter_hour(Clock.now()) - 168h - 32h
   }
 
   from + @quarters * 15m - if @is_just_before { 1us } else { 0s }
@@ -76,19 +84,36 @@ fn Model.add(edit self, reply: Reply, at: Moment, kind: Text, expires_at: Moment
   })
 }
 
-fn Model.record(edit self, at: Moment) {
+fn Model.is_too_late(self, who: Who, day: Date) -> Bool {
+  who == :operator and day.start_of_day() + 7 * 24h < @plant.filing(Clock.now()).day.start_of_day()
+}
+
+fn Model.record(edit self, who: Who, at: Moment) {
   body =
     json.object().put("measure", "return_flow").put("value", @entries.size).put("taken_at", "{at}")
-  reply = manager().post("/readings", body.finish())
+  reply = who.client().post("/readings", body.finish())
+  if @is_too_late(who, @plant.filing(at).day) {
+    expect is_too_late(reply)
+    return
+  }
+
   expect moment(reply.text_at("taken_at")) == at
-  @last_reading = (reply.int_at("id"), @entries.size)
+  @last_reading = (reply.int_at("id"), @entries.size, who)
   @add(reply, at, "return_flow")
 }
 
-fn Model.void_last(edit self) {
-  (id, place) = @last_reading.take() else return
-  expect manager().post("/readings/{id}/void", `{"reason":"a typo"}`).status() == 200
-  @entries[place].value = "void"
+fn Model.void_last(edit self, who: Who) {
+  (id, place, recorder) = @last_reading else return
+  reply = who.client().post("/readings/{id}/void", `{"reason":"a typo"}`)
+  if @is_too_late(who, @entries[place].filing.day) {
+    expect is_too_late(reply)
+  } else if who == :operator and recorder != :operator {
+    expect reply.status() == 403 and reply.text_at("error") == "forbidden"
+  } else {
+    expect reply.status() == 200
+    @entries[place].value = "void"
+    @last_reading = none
+  }
 }
 
 fn Model.order(edit self) {
@@ -176,13 +201,15 @@ fn Model.expect_sheets(self) {
 
 fn play(actions: [Action]) {
   with_server(() => {
+    _ = hire("oli", "operator")
     var model = Model {}
     for action in actions {
       match action {
-        :record(sample) => model.record(sample.taken_at())
-        :void_last => model.void_last()
+        :record(who, sample) => model.record(who, sample.taken_at())
+        :void_last(who) => model.void_last(who)
         :order => model.order()
         :let_pass(quarters) => skip_to(Clock.now() + quarters * 15m)
+        :skip_to_end_of_march_7 => skip_to(moment("2027-03-08T05:45:00Z"))
         :skip_to_summer_time => skip_to(moment("2027-03-14T05:00:00Z"))
         :skip_to_end_of_march => skip_to(moment("2027-04-01T04:45:00Z"))
         :restart(plant) => model.restart(plant)
@@ -208,12 +235,37 @@ test "readings on each side of every hour at a month's end are on exactly one sh
   for period in [Period.end_of_october, :end_of_february] {
     for hour in 0..=32 {
       for is_just_before in [true, false] {
-        actions.push(:record(Sample { period, quarters: 4 * hour, is_just_before }))
+        actions.push(:record(:manager, Sample { period, quarters: 4 * hour, is_just_before }))
       }
     }
   }
 
-  play(actions + [:void_last, :restart(Plant { place: :tokyo, rota: :two_shifts })])
+  play(actions + [:void_last(:manager), :restart(Plant { place: :tokyo, rota: :two_shifts })])
+}
+
+test "an operator's week is counted in the plant's days, even across a change of its clocks" {
+  set_time_limit(2m)
+  var actions: List<Action> = [:skip_to_summer_time, :let_pass(each(3, 4, 95, 96))]
+  for hour in 0..=32 {
+    actions.push(:record(:operator, Sample { period: :a_week_ago, quarters: 4 * hour }))
+    actions.push(:void_last(:operator))
+  }
+
+  play(actions)
+}
+
+test "after a change of zone, a voiding goes by the day that the reading is filed under" {
+  // This is on 28 February in Chicago, and on 1 March in Tokyo.
+  sample = Sample { period: :end_of_february, quarters: 80 }
+  (first, second) = each((Place.chicago, Place.tokyo), (Place.tokyo, Place.chicago))
+  play([
+    :restart(Plant { place: first }),
+    :record(:operator, sample),
+    :restart(Plant { place: second }),
+    :skip_to_end_of_march_7,
+    :let_pass(1),
+    :void_last(:operator),
+  ])
 }
 
 test "orders on a short night, and on each side of a month's end, are on exactly one sheet" {

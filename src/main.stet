@@ -4,13 +4,14 @@
 import cores
 import settings
 import system
+import time { Date }
 import server/account
 import server/config
 import server/db { Db }
 import server/http
 import server/session
 import server/session_sql
-import ./access { Role }
+import ./access { Person, Role }
 import ./accounts
 import ./bench_sheet
 import ./database
@@ -27,6 +28,35 @@ claim before readings.save(_, _, entry) {
     entry.day == schedule.day_at(entry.taken_at)
       and entry.shift == schedule.shift_at(entry.taken_at)
       and entry.shift.starts_at <= entry.taken_at < entry.shift.ends_at
+  }
+}
+
+spec fn is_within_reach(person: Person, day: Date, today: Date) -> Bool {
+  person.role >= Role.supervisor.rank() or today.day_number() - day.day_number() <= 7
+}
+
+// Whatever route saves a reading or voids one, an operator goes back at most seven days.
+claim before readings.save(_, person, entry) inside db.change {
+  any Clock.now() returned now {
+    entry.recorded_at == now and any plant.schedule() returned schedule {
+      is_within_reach(person, entry.day, schedule.day_at(now))
+    }
+  }
+}
+
+claim before access.voidings_by(person, _) inside db.change {
+  last readings.find_origin(_, _) returned origin
+    and last Clock.now() returned now
+    and any plant.schedule() returned schedule {
+      is_within_reach(person, origin.day, schedule.day_at(now))
+    }
+}
+
+// So from the 8th of the next month on, no day of a month is within an operator's reach.
+pub proof fn month_closes_on_the_8th(person: Person, day: Date, today: Date) {
+  spec months_since = (today.year - day.year) * 12 + today.month - day.month
+  claim if person.role == Role.operator.rank() and is_within_reach(person, day, today) {
+    months_since <= 0 or (months_since == 1 and today.day < 8)
   }
 }
 

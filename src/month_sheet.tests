@@ -1,10 +1,12 @@
+import json
 import keys
-import server/scenarios { TestClient, anonymous }
-import ./measures { Value }
+import server/scenarios { TestClient, anonymous, move_clock }
+import ./measures { Measure, Value }
+import ./plant_model { moment }
 import ./sludge_age { Figures }
 import ./scene {
   enter, enter_settled, enter_usual_day, hire, manager, order_rate, try_add_account, signed_in,
-  void_reading, with_server,
+  set_clock, void_reading, with_server,
 }
 
 with scenarios, keys.Keys, keys.KeyChecks = scene.database_keys()
@@ -153,5 +155,43 @@ test "what someone entered stays on the sheet after they've been demoted and hav
     expect meg.put("{path}/disabled", `{"is_disabled":true}`).status() == 204
     expect meg.get("/sheets/2027-03").body == sheet
     expect meg.get("/wasting-orders/current").text_at("in_force.issued_by") == "sue"
+  })
+}
+
+// The readings below are from 20 days before January ends until a week after.
+type HoursFromMonthEnd = Int where -480 <= it <= 168
+type UsualReading = Int where 1 <= it <= 21
+type Attempt = record(Measure, HoursFromMonthEnd) | void(UsualReading)
+type Attempts = List<Attempt> where it.size <= 8
+type HoursAfterClosing = Int where 0 <= it <= 600
+
+test "from the 8th of the next month on, nothing that an operator does changes a month's sheet" (
+  hours: HoursAfterClosing,
+  attempts: Attempts,
+) {
+  set_time_limit(2m)
+  with_server(() => {
+    set_clock("2027-02-01T12:00:00")
+    earlier = hire("oli", "operator")
+    for day in ["2027-01-25", "2027-01-31", "2027-02-01"] { enter_usual_day(earlier, day) }
+
+    set_clock("2027-02-08T00:00:00")
+    move_clock(hours * 1h)
+    (meg, oli) = (manager(), signed_in("oli"))
+    filed = meg.get("/sheets/2027-01").body
+    expect filed.contains("The aeration volume is 4000.00 m3.")
+    for attempt in attempts {
+      _ = match attempt {
+        :record(measure, offset) => {
+          taken_at = moment("2027-02-01T00:00:00-06:00") + offset * 1h
+          var body = json.object().put("measure", measure.name).put("value", 700)
+          if measure == :settled_volume { body = body.put("minutes", 30) }
+          oli.post("/readings", body.put("taken_at", "{taken_at}").finish())
+        }
+        :void(id) => oli.post("/readings/{id}/void", `{"reason":"a typo"}`)
+      }
+    }
+
+    expect meg.get("/sheets/2027-01").body == filed
   })
 }

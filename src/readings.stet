@@ -179,13 +179,20 @@ fn save(edit tx: Tx, person: Person, entry: Entry) -> Int {
 type Reason = Text where not it.is_blank() and it.char_count() <= 200, "needs 1 to 200 characters"
 data Voiding is Json { reason: Reason }
 
+pub data Origin is Row { recorder_id: Text, day: Date }
+
+fn find_origin(edit tx: Tx, id: Int) -> Origin {
+  error.found(tx.one<Origin>("select recorder_id, day from {access.readings()} where id = {id}"))
+}
+
 // A wrong reading is struck out and not erased, as it would be on paper.
 fn void(person: Person, edit tx: Tx, id: Int, voiding: Voiding) -> Reading {
-  recorder_id =
-    error.found(tx.one<Text>("select recorder_id from {access.readings()} where id = {id}"))
+  origin = find_origin(edit tx, id)
+  now = Clock.now()
   added = tx.execute_and_count("""
-    insert into {access.voidings_by(person, recorder_id)} (reading_id, reason, voider_id, voided_at)
-    values ({id}, {voiding.reason}, {person.id}, {Clock.now()})
+    insert into {access.voidings_by(person, origin.recorder_id)}
+      (reading_id, reason, voider_id, voided_at)
+    values ({id}, {voiding.reason}, {person.id}, {now})
     on conflict (reading_id) do nothing
     """)
   if added == 0 {

@@ -1,8 +1,10 @@
 import keys
 import tasks
-import server/scenarios { Reply, anonymous, kill, start }
+import server/scenarios { anonymous, kill, start }
 import server/test_db
-import ./scene { breaks_rule, run_sql, void_reading, enter, hire, manager, set_clock, with_server }
+import ./scene {
+  breaks_rule, run_sql, void_reading, enter, hire, is_too_late, manager, set_clock, with_server,
+}
 
 with scenarios, Keys, keys.KeyChecks = scene.database_keys()
 
@@ -173,10 +175,6 @@ test "when two people void a reading at once, one of them is told that it's alre
     added = enter(crew[0], "waste_flow", "1500", "2027-02-28T08:00")
     expect tasks.map_index(2, i => void_reading(crew[i], added).status()).sorted() == [200, 409]
   })
-}
-
-fn is_too_late(reply: Reply) -> Bool {
-  reply.status() == 403 and reply.text_at("error") == "too_late"
 }
 
 test "an operator who types last year's date can't change that sheet, and a supervisor can" {

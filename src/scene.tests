@@ -82,6 +82,10 @@ pub fn void_reading(by: TestClient, added: Reply, reason: Str = "a typo") -> Rep
   by.post("/readings/{added.int_at("id")}/void", json.object().put("reason", reason).finish())
 }
 
+pub fn is_too_late(reply: Reply) -> Bool {
+  reply.status() == 403 and reply.text_at("error") == "too_late"
+}
+
 pub fn order_rate(by: TestClient, rate: Int) -> Reply {
   by.post("/wasting-orders", json.object().put("rate", rate).finish())
 }
