@@ -7,7 +7,6 @@
 - **Which two readings give an index?** A 30-minute settled volume, and the mixed liquor solids that were sampled nearest to it on the same day.
 - **What's a day?** A calendar day in the plant's time zone, since the regulator's months are calendar months. So a night shift's readings can be on two days' sheets.
 - **Did no solids leave, if nothing was wasted and the effluent wasn't read?** The reason given is that none left, and the CSV adds that the effluent isn't counted. The alternative is to name the effluent solids as missing. The same reason is given if a waste flow's mean is under 0.005 m3/d, and so rounds to zero. The age is unknown either way.
-- **Should a month ever be closed?** None is. An operator can add a reading to any day since 1970, or void an old one of their own, and so change a sheet that the regulator already has. One account can also store 2,000 readings on each of those days, and tens of thousands of voided aeration volumes slow every later trend by seconds. The alternative is a cut-off, past which only a supervisor may.
 - **Are the daily limits right?** The spec has none. Those below keep a month's sheet small enough to download.
 - **May a settled volume be entered before its minutes have passed?** It may, if it has a `taken_at`. Refusing it would catch a tablet that sends the time of the reading, and not of the sample.
 - **Who changes the schedule?** Whoever starts a copy of the server, since each has its own settings. A mistyped schedule can end the order in force, even if that copy then fails to start. Copies with different schedules disagree about shifts, and about an order that's issued while both run. The alternative is one schedule in the database, which a manager changes.
@@ -20,18 +19,22 @@
 4. Every reading falls in exactly one shift, even on the nights when the clocks change.
 5. A reading or an order that was accepted is never altered or lost, and is on exactly one month's sheet.
 6. Only people who are signed in see or record anything, and an operator can't issue an order.
+7. From the 8th of the next month on, nothing that an operator does changes a month's sheet.
+8. A refused reading or voiding leaves every sheet as it was.
 
 ## Other rules
 - A reading's `taken_at` is when its sample was drawn, so all the readings of one settleometer test share it. If it's left out, it's now, less the `minutes` of a settled volume. It can't be before 1970, or over five minutes ahead.
 - A value has at most two decimal places, and `minutes` is from 0 to 1,440.
 - A day is full at 2,000 readings, counting those that are void. It then only takes them from people who have fewer than 200 on it.
 - Each supervisor can issue 200 orders a day.
+- A bad field gets its 400 before `too_late`, which comes before `day_full`, `already_void` and the refusal to void someone else's reading.
+- Whether an operator is in time goes by the server's clock once their whole request has arrived, which is the time of entry or voiding that the sheet shows. So one that arrives just before midnight may finish saving just after it.
 - A voided reading stays on the sheets with who voided it and why, and nothing is worked out from it. Voiding can't be undone, so enter the reading again.
 - Of two solids readings that are equally near a settled volume, the later entry is used. If the nearest is zero, the index is refused, and doesn't move on to the next.
 - A day's figure for a flow or for solids is the plain mean of its readings, to two places. So a plant that wastes in batches should record the waste flow as a daily rate.
 - Apart from the effluent solids, a missing reading is never taken for a zero: the age is unknown, and names what's missing. Waste solids aren't needed on a day whose waste flow is zero, nor the influent flow on a day with no reading of the effluent solids. If the figures show that no solids left, that's the reason given, even if the mixed liquor solids or the aeration volume are missing too.
 - If more is wasted than comes in, the effluent's flow is zero.
-- Indexes and ages follow late entries and voidings, so a month's sheet can change after it's downloaded. Each reading on it shows when it was entered.
+- Indexes and ages follow late entries and voidings, so a supervisor or a manager can still change a month's sheet once it's closed to operators. Each reading on it shows when it was entered.
 - The moment of a shift change belongs to the shift that starts. If the clocks skip a shift's start, it starts at the jump, and if they repeat it, the first time.
 - The order that was saved last replaces the others, whatever their times of issue say. While a server's clock is behind that order's time of issue, it shows no order at all.
 - A new schedule or time zone leaves stored readings in their days and shifts. It can end the order in force sooner, but never later, and leaves alone one that has expired. Going back to the old schedule doesn't undo that, so the supervisor has to issue the order again. The sheets show such an order with its earlier expiry, and with the one that it was issued with, as `first_expires_at`.

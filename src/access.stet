@@ -4,6 +4,7 @@
 import error
 import json { Json }
 import sql
+import time { Date }
 import server/http
 import server/row_ids
 import server/tables
@@ -40,6 +41,27 @@ claim every rank: Rank {
 pub type Person = http.SignedIn<Text>
 pub type Supervisor = verbs.HasRole<Text, supervisor_rank>
 pub type Manager = http.Staff<Text>
+
+// An operator has this long to catch up. After that, a day's sheet may have gone to the regulator.
+const days_open = 7
+
+// Fails unless the person may still record or void a reading that's filed under `day`.
+pub fn check_in_time(person: Person, day: Date, today: Date) {
+  claim succeeds
+    == (person.role >= Role.supervisor.rank() or today.day_number() - day.day_number() <= 7)
+
+  if person.role < supervisor_rank and day.day_number() + days_open < today.day_number() {
+    fail error.forbidden(
+      "That reading's day is {in_digits(day)}, over {days_open} days ago. A supervisor can do it.",
+      code: "too_late",
+    )
+  }
+}
+
+// Writes a date as 2027-01-04. A Sentence takes numbers, but not a Date or padded text.
+fn in_digits(date: Date) -> error.Sentence {
+  "{date.year}-{date.month / 10}{date.month % 10}-{date.day / 10}{date.day % 10}"
+}
 
 pub type Readings {}
 Readings is tables.Shared { name = "reading" }

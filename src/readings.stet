@@ -139,6 +139,7 @@ fn record(person: Person, edit tx: Tx, new: NewReading) -> Created<Reading> {
   (now, schedule) = (Clock.now(), plant.schedule())
   taken_at = new.check(now)
   day = schedule.day_at(taken_at)
+  access.check_in_time(person, day, schedule.day_at(now))
   check_room(edit tx, person, day)
   entry = Entry {
     measure: new.measure,
@@ -189,6 +190,7 @@ fn find_origin(edit tx: Tx, id: Int) -> Origin {
 fn void(person: Person, edit tx: Tx, id: Int, voiding: Voiding) -> Reading {
   origin = find_origin(edit tx, id)
   now = Clock.now()
+  access.check_in_time(person, origin.day, plant.schedule().day_at(now))
   added = tx.execute_and_count("""
     insert into {access.voidings_by(person, origin.recorder_id)}
       (reading_id, reason, voider_id, voided_at)

@@ -261,6 +261,36 @@ test "a retry of a reading or a voiding that was in time gets the first reply af
   })
 }
 
+test "a closed day is too late even if it's full, or the reading is void or someone else's" {
+  with_server(() => {
+    set_clock("2027-01-15T10:00:00")
+    (meg, oli) = (manager(), hire("oli", "operator"))
+    store_readings("oli", 2_000, "2026-12-09")
+    refused = enter(oli, "waste_flow", "1", "2026-12-09T08:00")
+    expect is_too_late(refused) and refused.text_at("message").contains("2026-12-09")
+
+    added = enter(meg, "waste_flow", "1", "2026-12-09T08:00")
+    expect is_too_late(void_reading(oli, added))
+    expect void_reading(meg, added).status() == 200
+    expect is_too_late(void_reading(oli, added))
+  })
+}
+
+test "an operator can't hold a day open by starting a request before midnight" {
+  with_server(() => {
+    set_clock("2027-02-07T23:59:55")
+    oli = hire("oli", "operator")
+    added = enter(oli, "waste_flow", "100", "2027-01-31T08:00")
+    slow = oli.with_slow_body(8s)
+    replies = tasks.map_index(2, i => {
+      if i == 0 { return void_reading(slow, added) }
+      enter(slow, "waste_flow", "300", "2027-01-31T09:00")
+    })
+
+    expect replies.all(is_too_late)
+  })
+}
+
 test "the database refuses to alter or delete a reading or its voiding" {
   with_server(() => {
     meg = manager()
