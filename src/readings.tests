@@ -1,6 +1,6 @@
 import keys
 import tasks
-import server/scenarios { anonymous, kill, start }
+import server/scenarios { Reply, TestClient, anonymous, kill, start }
 import server/test_db
 import ./scene {
   breaks_rule, run_sql, void_reading, enter, hire, is_too_late, manager, set_clock, with_server,
@@ -43,6 +43,61 @@ test "a settled volume dates from when its sample was poured" {
   with_server(() => {
     added = manager().post("/readings", `{"measure":"settled_volume","minutes":30,"value":280}`)
     expect added.is_time_near("taken_at", -30m)
+  })
+}
+
+// Sends a settled volume at 10:00:00 on 15 January, whose sample was drawn at `time` that day.
+fn enter_settled_at_ten(by: TestClient, minutes: Int, time: Str) -> Reply {
+  set_clock("2027-01-15T10:00:00")
+  body = json.object().put("measure", "settled_volume").put("minutes", minutes).put("value", 280)
+  by.post("/readings", body.put("taken_at", "2027-01-15T{time}-06:00").finish())
+}
+
+test "nobody can enter a settled volume over five minutes before it could have been read" {
+  with_server(() => {
+    set_clock("2027-01-15T09:00:00")
+    for person in [hire("oli", "operator"), manager()] {
+      for time in ["09:35:01", "10:00:00", "11:00:00"] {
+        refused = enter_settled_at_ten(person, 30, time)
+        expect refused.status() == 400 and refused.text_at("field") == "taken_at"
+        expect refused.text_at("message").contains("minutes haven't passed")
+        expect refused.text_at("message").contains("taken_at is when the sample was drawn")
+      }
+
+      expect enter_settled_at_ten(person, 30, "09:35:00").status() == 201
+    }
+
+    expect manager().get("/days/2027-01-15").int_at("readings.size") == 2
+  })
+}
+
+test "a clock may be five minutes ahead, and a settled volume needn't give its time" {
+  with_server(() => {
+    set_clock("2027-01-15T09:00:00")
+    oli = hire("oli", "operator")
+    expect enter_settled_at_ten(oli, 5, "10:00:00").status() == 201
+
+    set_clock("2027-01-15T10:00:00")
+    expect enter(oli, "mixed_liquor_solids", "2500", "2027-01-15T10:05").status() == 201
+
+    set_clock("2027-01-15T10:00:00")
+    added = oli.post("/readings", `{"measure":"settled_volume","minutes":30,"value":280}`)
+    expect added.status() == 201 and added.text_at("taken_at").starts_with("2027-01-15T15:30:00.")
+  })
+}
+
+test "a settled volume that was stored before its minutes had passed keeps its index" {
+  with_server(() => {
+    meg = manager()
+    run_sql("""
+      insert into reading
+        (measure, minutes, value, taken_at, day, shift, shift_date, recorder_id, recorded_at)
+      select 'settled_volume', 30, 300, at, day, 'night', day - 1, id, at
+      from st_member, (values (timestamptz '2027-03-01 09:00Z', date '2027-03-01')) sample (at, day)
+      """)
+    _ = enter(meg, "mixed_liquor_solids", "2500", "2027-03-01T03:00")
+    expect meg.get("/days/2027-03-01").int_at("volume_indexes.0.ml_per_g") == 120
+    expect meg.get("/sheets/2027-03").contains("sludge_volume_index,1,,120,")
   })
 }
 
