@@ -60,6 +60,13 @@ pub proof fn month_closes_on_the_8th(person: Person, day: Date, today: Date) {
   }
 }
 
+// Whatever route saves a reading, it isn't entered over five minutes before it could have been
+// read.
+claim before readings.save(_, _, entry) {
+  entry.taken_at.micros() + (entry.minutes else 0) * 60_000_000
+    <= entry.recorded_at.micros() + 300_000_000
+}
+
 // Whatever route saves an order, it expires at the end of the shift in which it's issued.
 claim never uses access.orders_by except [orders.save]
 

@@ -89,7 +89,8 @@ fn NewReading.check(self, now: Moment) -> Moment {
   claim succeeds
     == (@value <= @measure.most
       and (@measure == :settled_volume) == (@minutes is not none)
-      and 0 <= sampled_at <= now.micros() + 300_000_000)
+      and 0 <= sampled_at
+      and sampled_at + (@minutes else 0) * 60_000_000 <= now.micros() + 300_000_000)
   claim if succeeds { result.micros() == sampled_at }
 
   if @value > @measure.most { fail invalid("value", "can't be over {@measure.most}") }
