@@ -8,7 +8,6 @@
 - **What's a day?** A calendar day in the plant's time zone, since the regulator's months are calendar months. So a night shift's readings can be on two days' sheets.
 - **Did no solids leave, if nothing was wasted and the effluent wasn't read?** The reason given is that none left, and the CSV adds that the effluent isn't counted. The alternative is to name the effluent solids as missing. The same reason is given if a waste flow's mean is under 0.005 m3/d, and so rounds to zero. The age is unknown either way.
 - **Are the daily limits right?** The spec has none. Those below keep a month's sheet small enough to download.
-- **May a settled volume be entered before its minutes have passed?** It may, if it has a `taken_at`. Refusing it would catch a tablet that sends the time of the reading, and not of the sample.
 - **Who changes the schedule?** Whoever starts a copy of the server, since each has its own settings. A mistyped schedule can end the order in force, even if that copy then fails to start. Copies with different schedules disagree about shifts, and about an order that's issued while both run. The alternative is one schedule in the database, which a manager changes.
 - **Which units, and what layout does the regulator want?** The spec gives neither. Units are metric, and the plant is one aeration system.
 
@@ -21,6 +20,7 @@
 6. Only people who are signed in see or record anything, and an operator can't issue an order.
 7. From the 8th of the next month on, nothing that an operator does changes a month's sheet.
 8. A refused reading or voiding leaves every sheet as it was.
+9. No settled volume is accepted more than five minutes before its minutes have passed.
 
 ## Other rules
 - A reading's `taken_at` is when its sample was drawn, so all the readings of one settleometer test share it. If it's left out, it's now, less the `minutes` of a settled volume. It can't be before 1970, or over five minutes ahead.

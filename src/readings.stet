@@ -99,6 +99,13 @@ fn NewReading.check(self, now: Moment) -> Moment {
   }
 
   taken_at = @taken_at else now - (@minutes else 0) * 1m
+  if @minutes is some(minutes) and taken_at - now + minutes * 1m > clock_tolerance {
+    fail invalid(
+      "taken_at",
+      "The {minutes} minutes haven't passed, and taken_at is when the sample was drawn.",
+    )
+  }
+
   if taken_at > now + clock_tolerance { fail invalid("taken_at", "is in the future") }
   if taken_at < Moment.epoch() { fail invalid("taken_at", "is before 1970") }
   taken_at
