@@ -1,20 +1,12 @@
 # Notes
 
 ## Open questions about the spec
-- **Can a supervisor change the rate in mid-shift?** The spec has an order in force until the shift change, but a pump has one rate, and a wrong one has to be correctable. So a newer order replaces the older one at once. Both stay on the record.
-- **Which order does "the next crew" see?** The last crew's order expires as they arrive. So they see that none is in force until their supervisor issues one, and are shown the expired order apart from that.
-- **Which sludge age?** It's taken as the solids under aeration over the solids that leave in a day, in the waste and the effluent. Solids in the clarifiers aren't counted. On a day with no effluent solids reading, only the waste is counted, and the sheet says so.
-- **Which two readings give an index?** A 30-minute settled volume, and the mixed liquor solids that were sampled nearest to it on the same day.
-- **What's a day?** A calendar day in the plant's time zone, since the regulator's months are calendar months. So a night shift's readings can be on two days' sheets.
-- **Did no solids leave, if nothing was wasted and the effluent wasn't read?** The reason given is that none left, and the CSV adds that the effluent isn't counted. The alternative is to name the effluent solids as missing. The same reason is given if a waste flow's mean is under 0.005 m3/d, and so rounds to zero. The age is unknown either way.
-- **Are the daily limits right?** The spec has none. Those below keep a month's sheet small enough to download.
-- **Who changes the schedule?** Whoever starts a copy of the server, since each has its own settings. A mistyped schedule can end the order in force, even if that copy then fails to start. Copies with different schedules disagree about shifts, and about an order that's issued while both run. The alternative is one schedule in the database, which a manager changes.
-- **Which units, and what layout does the regulator want?** The spec gives neither. Units are metric, and the plant is one aeration system.
+None.
 
 ## Rules that must always hold
 1. The sludge volume index is one settled volume over one solids reading, rounded to the nearest whole number, and a half always goes up. If the solids are zero, it's refused.
 2. On a day when no solids left the system, the sludge age is unknown, and never a number.
-3. A wasting order is in force from its issue until the next scheduled shift change, and never after. No two are in force at once.
+3. A wasting order is in force from its issue until the next scheduled shift change, unless a newer one replaces it, and never after. No two are in force at once.
 4. Every reading falls in exactly one shift, even on the nights when the clocks change.
 5. A reading or an order that was accepted is never altered or lost, and is on exactly one month's sheet.
 6. Only people who are signed in see or record anything, and an operator can't issue an order.
@@ -23,6 +15,7 @@
 9. No settled volume is accepted more than five minutes before its minutes have passed.
 
 ## Other rules
+- A day is a calendar day in the plant's time zone, so a night shift's readings can be on two days' sheets.
 - A reading's `taken_at` is when its sample was drawn, so all the readings of one settleometer test share it. If it's left out, it's now, less the `minutes` of a settled volume. It can't be before 1970, or over five minutes ahead.
 - A value has at most two decimal places, and `minutes` is from 0 to 1,440.
 - A day is full at 2,000 readings, counting those that are void. It then only takes them from people who have fewer than 200 on it.
@@ -30,13 +23,17 @@
 - A bad field gets its 400 before `too_late`, which comes before `day_full`, `already_void` and the refusal to void someone else's reading.
 - Whether an operator is in time goes by the server's clock once their whole request has arrived, which is the time of entry or voiding that the sheet shows. So one that arrives just before midnight may finish saving just after it.
 - A voided reading stays on the sheets with who voided it and why, and nothing is worked out from it. Voiding can't be undone, so enter the reading again.
-- Of two solids readings that are equally near a settled volume, the later entry is used. If the nearest is zero, the index is refused, and doesn't move on to the next.
+- An index uses a 30-minute settled volume, and the mixed liquor solids that were sampled nearest to it on the same day. Of two that are equally near, the later entry is used. If the nearest is zero, the index is refused, and doesn't move on to the next.
 - A day's figure for a flow or for solids is the plain mean of its readings, to two places. So a plant that wastes in batches should record the waste flow as a daily rate.
+- The sludge age takes the plant as one aeration system, and doesn't count the solids in the clarifiers. On a day with no effluent solids reading, only the waste is counted, and the sheet says so.
+- The reason for an unknown age is `no_solids_left` if nothing was wasted and the effluent wasn't read. A mean waste flow under 0.005 m3/d rounds to zero, and so counts as nothing wasted.
 - Apart from the effluent solids, a missing reading is never taken for a zero: the age is unknown, and names what's missing. Waste solids aren't needed on a day whose waste flow is zero, nor the influent flow on a day with no reading of the effluent solids. If the figures show that no solids left, that's the reason given, even if the mixed liquor solids or the aeration volume are missing too.
 - If more is wasted than comes in, the effluent's flow is zero.
 - Indexes and ages follow late entries and voidings, so a supervisor or a manager can still change a month's sheet once it's closed to operators. Each reading on it shows when it was entered.
 - The moment of a shift change belongs to the shift that starts. If the clocks skip a shift's start, it starts at the jump, and if they repeat it, the first time.
-- The order that was saved last replaces the others, whatever their times of issue say. While a server's clock is behind that order's time of issue, it shows no order at all.
+- The last crew's order expires as the next crew arrives. They see that none is in force until their supervisor issues one, and are shown the expired order apart from that.
+- The order that was saved last replaces the others at once, whatever their times of issue say, and they all stay on the record. While a server's clock is behind that order's time of issue, it shows no order at all.
 - A new schedule or time zone leaves stored readings in their days and shifts. It can end the order in force sooner, but never later, and leaves alone one that has expired. Going back to the old schedule doesn't undo that, so the supervisor has to issue the order again. The sheets show such an order with its earlier expiry, and with the one that it was issued with, as `first_expires_at`.
+- The schedule is in each copy's settings, so every copy is stopped before it changes. A start with a mistyped schedule may end the order in force, even if that start fails, and the supervisor then issues it again.
 - A manager can only change the accounts of those below them. One who's added by the `MANAGER_` settings is above everyone who has an account by then, and any manager who's added through the API.
 - Days and months before 1900 can't be asked for.
