@@ -117,6 +117,17 @@ try:
     lines = list(csv.DictReader(io.StringIO(timed_get("/sheets/2025-12", token))))
     assert len(lines) == 32 * (2000 + 1000) + 31 * (orders_a_day + 1)
     assert all(line["value"] == "120" for line in lines if line["entry"] == "sludge_volume_index")
+
+    # The fullest day is closed to an operator, and the manager can still void on it.
+    call("POST", "/accounts", token, {"name": "oli", "role": "operator", "password": PASSWORD})
+    operator = json.loads(call("POST", "/login", body={"name": "oli", "password": PASSWORD}))["token"]
+    sheet = call("GET", "/days/2025-12-31", token)
+    voiding = (f"/readings/{json.loads(sheet)['readings'][-1]['id']}/void", {"reason": "x" * 200})
+    for path, body in [("/readings", {**reading, "taken_at": "2025-12-31T08:00:00Z"}), voiding]:
+        status, text = send("POST", path, operator, body)
+        assert (status, json.loads(text)["error"]) == (403, "too_late"), (path, status, text)
+    assert call("GET", "/days/2025-12-31", token) == sheet
+    call("POST", voiding[0], token, voiding[1])
 finally:
     server.kill()
     server.wait()
