@@ -1,7 +1,7 @@
 # Notes
 
 ## Open questions about the spec
-None.
+- **Does rule 7 cover a request that's being saved as the 8th begins?** It's taken as done on the 7th, when it arrived. So it can reach the sheet just after midnight: usually within milliseconds, but later if the database is slow. The alternative is to have each download wait for the writes that are under way.
 
 ## Rules that must always hold
 1. The sludge volume index is one settled volume over one solids reading, rounded to the nearest whole number, and a half always goes up. If the solids are zero, it's refused.
@@ -21,7 +21,7 @@ None.
 - A day is full at 2,000 readings, counting those that are void. It then only takes them from people who have fewer than 200 on it.
 - Each supervisor can issue 200 orders a day.
 - A bad field gets its 400 before `too_late`, which comes before `day_full`, `already_void` and the refusal to void someone else's reading.
-- Whether an operator is in time goes by the server's clock once their whole request has arrived, which is the time of entry or voiding that the sheet shows. So one that arrives just before midnight may finish saving just after it.
+- Whether an operator is in time goes by the server's clock once their whole request has arrived, which is the time of entry or voiding that the sheet shows.
 - A voided reading stays on the sheets with who voided it and why, and nothing is worked out from it. Voiding can't be undone, so enter the reading again.
 - An index uses a 30-minute settled volume, and the mixed liquor solids that were sampled nearest to it on the same day. Of two that are equally near, the later entry is used. If the nearest is zero, the index is refused, and doesn't move on to the next.
 - A day's figure for a flow or for solids is the plain mean of its readings, to two places. So a plant that wastes in batches should record the waste flow as a daily rate.
