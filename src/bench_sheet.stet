@@ -14,6 +14,7 @@ import ./plant
 import ./readings { Reading }
 import ./sludge_age { Figures, SludgeAge }
 import ./volume_index { VolumeIndex }
+import ./weeks { Week }
 
 pub fn add_routes(edit router: http.Router<Text>) {
   router.query("GET /readings/:id/volume-index", show_volume_index)
@@ -43,11 +44,13 @@ pub data Summary is Json {
   figures: Figures,
   volume_indexes: List<VolumeIndex>,
   sludge_age: SludgeAge,
+  week: Week,
 }
 
-fn Summary.of(day: Date, of_day: [Reading], aeration_volume: Value?) -> Summary {
+fn Summary.of(day: Date, of_day: [Reading], aeration_volume: Value?, before: [Figures]) -> Summary {
   claim result.day == day and result.figures == Figures.of(of_day, aeration_volume)
   claim result.sludge_age == result.figures.sludge_age()
+  claim result.week == Week.of(before + [result.figures])
 
   // Each 30-minute settled volume that isn't void has one index, and nothing else has any.
   spec tests = of_day.filter(reading => volume_index.is_half_hour_test(reading))
@@ -59,7 +62,8 @@ fn Summary.of(day: Date, of_day: [Reading], aeration_volume: Value?) -> Summary 
   figures = Figures.of(of_day, aeration_volume)
   volume_indexes =
     of_day.filter(volume_index.has_index).map(settled => volume_index.of_reading(settled, of_day))
-  Summary { day, figures, volume_indexes, sludge_age: figures.sludge_age() }
+  week = Week.of(before + [figures])
+  Summary { day, figures, volume_indexes, sludge_age: figures.sludge_age(), week }
 }
 
 pub data DaySheet is Json {
@@ -68,15 +72,22 @@ pub data DaySheet is Json {
   wasting_orders: List<Order>,
 }
 
-pub fn of_day(edit tx: Tx, day: Date) -> DaySheet {
+// `before` starts as `weeks.days_before(day)`, and is moved on to suit the next day. So a run of
+// sheets reads each day's readings once.
+pub fn of_day(edit tx: Tx, day: Date, edit before: List<Figures>) -> DaySheet {
   // Everything is worked out from the readings that the sheet shows.
   claim if succeeds {
-    result.summary.value
-      == Summary.of(day, result.readings, result.summary.value.figures.aeration_volume)
+    result.summary.value == Summary.of(
+      day,
+      result.readings,
+      result.summary.value.figures.aeration_volume,
+      old before,
+    ) and before == (old before)[1..] + [result.summary.value.figures]
   }
 
   found = readings.of_day(edit tx, day)
-  summary = Summary.of(day, found, readings.aeration_volume_on(edit tx, day))
+  summary = Summary.of(day, found, readings.aeration_volume_on(edit tx, day), before)
+  before = before[1..] + [summary.figures]
   DaySheet {
     summary: format.Flat(summary),
     readings: found,
@@ -88,7 +99,10 @@ pub fn of_day(edit tx: Tx, day: Date) -> DaySheet {
 pub const first_year = 1900
 type Day = Date where it.year >= first_year
 
-fn show_day(_: Person, edit tx: Tx, day: Day) -> DaySheet { of_day(edit tx, day) }
+fn show_day(_: Person, edit tx: Tx, day: Day) -> DaySheet {
+  var before = weeks.days_before(edit tx, day)
+  of_day(edit tx, day, edit before)
+}
 
 // A trend is at most a quarter long, and ends today unless it has a `to`.
 type TrendDays = Int where 1 <= it <= 92
@@ -98,5 +112,6 @@ data Trend is Json { days: List<Summary> }
 fn show_trend(_: Person, edit tx: Tx, span: Span) -> Trend {
   last = span.to else plant.schedule().day_at(Clock.now())
   first = last.plus_days(1 - span.days) else panic("a Day is long after the year 0")
-  Trend { days: first.through(last).map(day => of_day(edit tx, day).summary.value) }
+  var before = weeks.days_before(edit tx, first)
+  Trend { days: first.through(last).map(day => of_day(edit tx, day, edit before).summary.value) }
 }

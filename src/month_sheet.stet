@@ -13,6 +13,7 @@ import ./orders { Order }
 import ./plant
 import ./readings { Reading }
 import ./volume_index { VolumeIndex }
+import ./weeks
 
 pub fn add_routes(edit router: http.Router<Text>) { router.query("GET /sheets/:month", download) }
 
@@ -41,8 +42,9 @@ fn download(_: Manager, edit tx: Tx, month: Month) -> Response {
   // Otherwise `value`, which may be a word, would have its numbers marked as text.
   var sheet = csv.Writer.for_people(',', List.filled(column_count, csv.ColumnFormat.general))
   sheet.write_header<Line>()
+  var before = weeks.days_before(edit tx, month.first_day())
   for day in month.first_day().through(month.last_day()) {
-    found = bench_sheet.of_day(edit tx, day)
+    found = bench_sheet.of_day(edit tx, day, edit before)
     summary = found.summary.value
     var lines = found.readings.map(reading_line)
     lines.append(summary.volume_indexes.map(index => index_line(day, index)))

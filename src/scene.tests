@@ -78,6 +78,34 @@ pub fn enter_usual_day(by: TestClient, day: Str) {
   }
 }
 
+// A reading's measure and value, such as ("waste_flow", "140").
+pub type Sample = (Text, Text)
+
+pub const weekday: List<Sample> = [
+  ("mixed_liquor_solids", "2500"),
+  ("waste_solids", "8000"),
+  ("effluent_solids", "10"),
+  ("influent_flow", "10000"),
+  ("waste_flow", "140"),
+]
+
+pub fn enter_all(by: TestClient, samples: [Sample], day: Str) {
+  for (measure, value) in samples {
+    expect enter(by, measure, value, "{day}T08:00").status() == 201
+  }
+}
+
+// Moves the clock to 10:00 on Sunday 2027-01-17, at a plant that wastes only on weekdays. Returns
+// the supervisor who entered the readings.
+pub fn after_weekday_wasting(each_weekday: [Sample] = weekday) -> TestClient {
+  set_clock("2027-01-17T10:00:00")
+  sue = hire("sue", "supervisor")
+  enter_all(sue, [("aeration_volume", "4000")], "2027-01-01")
+  for day in 11..=15 { enter_all(sue, each_weekday, "2027-01-{day}") }
+  for day in 16..=17 { enter_all(sue, [("waste_flow", "0")], "2027-01-{day}") }
+  sue
+}
+
 pub fn void_reading(by: TestClient, added: Reply, reason: Str = "a typo") -> Reply {
   by.post("/readings/{added.int_at("id")}/void", json.object().put("reason", reason).finish())
 }

@@ -1,0 +1,91 @@
+// A day together with the six before it. One day's sludge age swings with that day's wasting, so a
+// week's is the better guide.
+import json { Json }
+import time { Date }
+import server/db { Tx }
+import ./measures { Amount, Value }
+import ./readings
+import ./sludge_age { Figures, SludgeAge, Unknown }
+
+// How many of the week's days have a figure for each measure.
+pub data DaysRead is Json {
+  mixed_liquor_solids: Int,
+  return_solids: Int,
+  waste_solids: Int,
+  effluent_solids: Int,
+  influent_flow: Int,
+  return_flow: Int,
+  waste_flow: Int,
+  aeration_volume: Int,
+}
+
+pub data Week is Json { figures: Figures, days_read: DaysRead, sludge_age: SludgeAge }
+
+const no_solids_left: SludgeAge = :unknown(Unknown { reason: :no_solids_left })
+
+pub fn Week.of(days: [Figures]) -> Week {
+  require days.size == 7
+
+  mixed_liquor_solids = Mean.of(days.map(day => day.mixed_liquor_solids))
+  return_solids = Mean.of(days.map(day => day.return_solids))
+  waste_solids = Mean.of(days.map(day => day.waste_solids))
+  effluent_solids = Mean.of(days.map(day => day.effluent_solids))
+  influent_flow = Mean.of(days.map(day => day.influent_flow))
+  return_flow = Mean.of(days.map(day => day.return_flow))
+  waste_flow = Mean.of(days.map(day => day.waste_flow))
+  aeration_volume = Mean.of(days.map(day => day.aeration_volume))
+  figures = Figures {
+    mixed_liquor_solids: mixed_liquor_solids.figure,
+    return_solids: return_solids.figure,
+    waste_solids: waste_solids.figure,
+    effluent_solids: effluent_solids.figure,
+    influent_flow: influent_flow.figure,
+    return_flow: return_flow.figure,
+    waste_flow: waste_flow.figure,
+    aeration_volume: aeration_volume.figure,
+  }
+
+  days_read = DaysRead {
+    mixed_liquor_solids: mixed_liquor_solids.days,
+    return_solids: return_solids.days,
+    waste_solids: waste_solids.days,
+    effluent_solids: effluent_solids.days,
+    influent_flow: influent_flow.days,
+    return_flow: return_flow.days,
+    waste_flow: waste_flow.days,
+    aeration_volume: aeration_volume.days,
+  }
+
+  // The means could pair one day's flow with another's solids, and so show solids that never left.
+  none_left = days.all(day => day.sludge_age() == no_solids_left)
+  Week {
+    figures,
+    days_read,
+    sludge_age: if none_left { no_solids_left } else { figures.sludge_age() },
+  }
+}
+
+data Mean { figure: Value?, days: Int }
+
+fn Mean.of(figures: [Value?]) -> Mean {
+  var total: Amount = 0, days = 0
+  for figure in figures {
+    total += figure else continue
+    days += 1
+  }
+
+  Mean { figure: if days == 0 { none } else { total.div(days, :half_up) }, days }
+}
+
+pub fn first_day(last: Date) -> Date {
+  last.plus_days(-6) else panic("the day is long after the year 0")
+}
+
+fn figures_on(edit tx: Tx, day: Date) -> Figures {
+  Figures.of(readings.of_day(edit tx, day), readings.aeration_volume_on(edit tx, day))
+}
+
+// Returns the figures of the six days before `day`, oldest first.
+pub fn days_before(edit tx: Tx, day: Date) -> List<Figures> {
+  first_day(day).through(day)[..6].map(earlier => figures_on(edit tx, earlier))
+}

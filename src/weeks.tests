@@ -1,0 +1,106 @@
+import keys
+import server/scenarios
+import ./scene {
+  after_weekday_wasting, enter, enter_all, hire, manager, set_clock, void_reading, with_server,
+}
+
+with scenarios, keys.Keys, keys.KeyChecks = scene.database_keys()
+
+test "a week has an age, though its weekend doesn't" {
+  with_server(() => {
+    sue = after_weekday_wasting()
+    for day in 11..=15 {
+      expect sue.get("/days/2027-01-{day}").json_at("sludge_age.days") == "8.2"
+    }
+
+    for day in 16..=17 {
+      expect sue.get("/days/2027-01-{day}").text_at("sludge_age.reason") == "no_solids_left"
+    }
+
+    sunday = sue.get("/days/2027-01-17")
+    expect sunday.json_at("week.figures")
+      == `{"mixed_liquor_solids":2500.00,"waste_solids":8000.00,"effluent_solids":10.00,`
+        + `"influent_flow":10000.00,"waste_flow":100.00,"aeration_volume":4000.00}`
+    expect sunday.json_at("week.days_read")
+      == `{"mixed_liquor_solids":5,"return_solids":0,"waste_solids":5,"effluent_solids":5,`
+        + `"influent_flow":5,"return_flow":0,"waste_flow":7,"aeration_volume":7}`
+    expect sunday.json_at("week.sludge_age")
+      == `{"status":"known","days":11.1,"counts_effluent":true}`
+    expect sue.get("/trend?days=1").json_at("days.0.week") == sunday.json_at("week")
+  })
+}
+
+test "a day that's read twice counts once in its week, which follows late entries and voidings" {
+  with_server(() => {
+    sue = after_weekday_wasting()
+    second = enter(sue, "mixed_liquor_solids", "3100", "2027-01-15T16:00")
+    expect sue.get("/days/2027-01-15").json_at("figures.mixed_liquor_solids") == "2800.00"
+    sunday = sue.get("/days/2027-01-17")
+    expect sunday.json_at("week.figures.mixed_liquor_solids") == "2560.00"
+    expect sunday.json_at("week.sludge_age.days") == "11.4"
+    _ = void_reading(sue, second)
+    expect sue.get("/days/2027-01-17").json_at("week.sludge_age.days") == "11.1"
+  })
+}
+
+test "if no solids left on any of its days, none left in the week" {
+  with_server(() => {
+    set_clock("2027-01-17T10:00:00")
+    meg = manager()
+    enter_all(meg, [("aeration_volume", "4000")], "2027-01-01")
+    for day in 11..=17 {
+      (flow, solids) = if day == 11 { ("100", "0") } else { ("0", "8000") }
+      enter_all(
+        meg,
+        [("mixed_liquor_solids", "2500"), ("waste_flow", flow), ("waste_solids", solids)],
+        "2027-01-{day}",
+      )
+    }
+
+    trend = meg.get("/trend?days=7")
+    for i in 0..7 {
+      expect trend.text_at("days.{i}.sludge_age.reason") == "no_solids_left"
+    }
+
+    expect trend.json_at("days.6.week.figures.waste_flow") == "14.29"
+    expect trend.json_at("days.6.week.sludge_age")
+      == `{"status":"unknown","reason":"no_solids_left"}`
+  })
+}
+
+test "a reading is in the weeks of its own day and the next six, wherever a trend starts" {
+  with_server(() => {
+    meg = manager()
+    _ = enter(meg, "return_flow", "10", "2027-02-10T00:00")
+    _ = enter(meg, "return_flow", "30", "2027-02-12T23:59")
+    _ = enter(meg, "aeration_volume", "3000", "2027-02-01T08:00")
+    _ = enter(meg, "aeration_volume", "3700", "2027-02-15T08:00")
+    trend = meg.get("/trend?days=11&to=2027-02-19")
+    expect trend.json_at("days.7.week.figures.return_flow") == "20.00"
+    expect trend.json_at("days.7.week.figures.aeration_volume") == "3200.00"
+    for i, days_read in [0, 1, 1, 2, 2, 2, 2, 2, 1, 1, 0] {
+      expect trend.int_at("days.{i}.week.days_read.return_flow") == days_read
+      day = trend.text_at("days.{i}.day")
+      expect meg.get("/days/{day}").json_at("week") == trend.json_at("days.{i}.week")
+      expect meg.get("/trend?days=2&to={day}").json_at("days.1") == trend.json_at("days.{i}")
+    }
+  })
+}
+
+fn week_of_flows(flows: [Value?]) -> Week {
+  Week.of(flows.map(waste_flow => Figures { waste_flow }))
+}
+
+test "a week's mean is to two places, and a half goes up" {
+  expect week_of_flows([0.01, none, none, 0.02, none, none, none]).figures.waste_flow == 0.02
+  expect week_of_flows([0.01, 0.01, none, 0.02, none, none, none]).figures.waste_flow == 0.01
+}
+
+test "a week with a day that wasn't read takes its age from its figures" {
+  idle = Figures { aeration_volume: 4_000, mixed_liquor_solids: 2_500, waste_flow: 0 }
+  days = [Figures { ..idle, waste_flow: 100, waste_solids: 0 }, Figures {}]
+    + List.filled(5, Figures { ..idle, waste_solids: 8_000 })
+  expect Week.of(days).sludge_age is :known(age) and age.days == 90
+  expect Week.of(List.filled(7, Figures {})).sludge_age
+    == :unknown(Unknown { reason: :missing_reading, missing: :waste_flow })
+}
