@@ -112,3 +112,17 @@ pub type EarlyExpiries {}
 EarlyExpiries is tables.Shared { name = "early_expiry" }
 
 pub fn early_expiries() -> sql.Writable<EarlyExpiries, sql.Everyone> { EarlyExpiries.rows() }
+
+pub type Targets {}
+Targets is tables.Shared { name = "target_age" }
+
+pub Targets is row_ids.Table {
+  Key = Int
+  fn column() -> row_ids.Column { Targets.whole().ids_in("id") }
+}
+
+pub fn targets() -> sql.Rows<Targets> { Targets.rows().read_only() }
+
+pub fn targets_by(supervisor: Supervisor) -> sql.Writable<Targets, sql.Everyone> {
+  Targets.rows().restrict_to("setter_id = {supervisor.caller.id}")
+}

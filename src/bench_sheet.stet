@@ -13,6 +13,7 @@ import ./orders { Order }
 import ./plant
 import ./readings { Reading }
 import ./sludge_age { Figures, SludgeAge }
+import ./targets { TargetDays }
 import ./volume_index { VolumeIndex }
 import ./weeks { Week }
 
@@ -45,12 +46,19 @@ pub data Summary is Json {
   volume_indexes: List<VolumeIndex>,
   sludge_age: SludgeAge,
   week: Week,
+  target_days: TargetDays?,
 }
 
-fn Summary.of(day: Date, of_day: [Reading], aeration_volume: Value?, before: [Figures]) -> Summary {
+fn Summary.of(
+  day: Date,
+  of_day: [Reading],
+  aeration_volume: Value?,
+  before: [Figures],
+  target_days: TargetDays?,
+) -> Summary {
   claim result.day == day and result.figures == Figures.of(of_day, aeration_volume)
   claim result.sludge_age == result.figures.sludge_age()
-  claim result.week == Week.of(before + [result.figures])
+  claim result.week == Week.of(before + [result.figures]) and result.target_days == target_days
 
   // Each 30-minute settled volume that isn't void has one index, and nothing else has any.
   spec tests = of_day.filter(reading => volume_index.is_half_hour_test(reading))
@@ -63,7 +71,7 @@ fn Summary.of(day: Date, of_day: [Reading], aeration_volume: Value?, before: [Fi
   volume_indexes =
     of_day.filter(volume_index.has_index).map(settled => volume_index.of_reading(settled, of_day))
   week = Week.of(before + [figures])
-  Summary { day, figures, volume_indexes, sludge_age: figures.sludge_age(), week }
+  Summary { day, figures, volume_indexes, sludge_age: figures.sludge_age(), week, target_days }
 }
 
 pub data DaySheet is Json {
@@ -77,16 +85,15 @@ pub data DaySheet is Json {
 pub fn of_day(edit tx: Tx, day: Date, edit before: List<Figures>) -> DaySheet {
   // Everything is worked out from the readings that the sheet shows.
   claim if succeeds {
-    result.summary.value == Summary.of(
-      day,
-      result.readings,
-      result.summary.value.figures.aeration_volume,
-      old before,
-    ) and before == (old before)[1..] + [result.summary.value.figures]
+    summary = result.summary.value
+    volume = summary.figures.aeration_volume
+    summary == Summary.of(day, result.readings, volume, old before, summary.target_days)
+      and before == (old before)[1..] + [summary.figures]
   }
 
   found = readings.of_day(edit tx, day)
-  summary = Summary.of(day, found, readings.aeration_volume_on(edit tx, day), before)
+  aeration_volume = readings.aeration_volume_on(edit tx, day)
+  summary = Summary.of(day, found, aeration_volume, before, targets.days_on(edit tx, day))
   before = before[1..] + [summary.figures]
   DaySheet {
     summary: format.Flat(summary),

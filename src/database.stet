@@ -81,5 +81,21 @@ pub Migrations is db.Schema {
     ),
     db_rules.on_update("early_expiry_is_never_altered", "early_expiry", "false"),
     db_rules.on_delete("early_expiry_is_never_deleted", "early_expiry", "false"),
+    db.step(
+      "create_target_age",
+      """
+        create table target_age (
+          id bigserial primary key,
+          days numeric(4, 1) not null check (days between 0.5 and 100),
+          setter_id text not null references st_member,
+          set_at timestamptz not null,
+          day date not null,
+          shift text not null,
+          shift_date date not null);
+        create index target_age_by_day on target_age (day)
+        """,
+    ),
+    db_rules.on_update("target_is_never_altered", "target_age", "false"),
+    db_rules.on_delete("target_is_never_deleted", "target_age", "false"),
   ]
 }

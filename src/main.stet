@@ -19,6 +19,7 @@ import ./month_sheet
 import ./orders
 import ./plant
 import ./readings
+import ./targets
 
 // Whatever route saves a reading, it's filed under the day and the shift in which it was taken.
 claim never uses access.readings_by except [readings.save]
@@ -79,6 +80,17 @@ claim before orders.save(_, _, entry) {
   }
 }
 
+// Whatever route saves a target, it's filed under the present day and shift.
+claim never uses access.targets_by except [targets.save]
+
+claim before targets.save(_, _, entry) inside db.change {
+  last Clock.now() returned now and any plant.schedule() returned schedule {
+    entry.set_at == now
+      and entry.day == schedule.day_at(now)
+      and entry.shift == schedule.shift_at(now)
+  }
+}
+
 fn add_routes(edit router: http.Router<Text>) {
   // Every other route needs a session.
   claim before http.Router.adds(_, route, _) {
@@ -91,6 +103,7 @@ fn add_routes(edit router: http.Router<Text>) {
   plant.add_routes(edit router)
   readings.add_routes(edit router)
   orders.add_routes(edit router)
+  targets.add_routes(edit router)
   bench_sheet.add_routes(edit router)
   month_sheet.add_routes(edit router)
   router.health("/healthz", () => true)

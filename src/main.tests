@@ -27,6 +27,7 @@ fn set_up_crew(name: Str) -> Customer {
     if measure != :settled_volume { _ = enter(operator, measure.name, "10", "2027-03-01T02:00") }
   }
 
+  _ = scene.set_target(supervisor, "10")
   _ = order_rate(supervisor, 120)
   _ = operator.get("/readings/{settled.int_at("id")}/volume-index")
   _ = operator.get("/days/2027-03-01")
@@ -44,6 +45,7 @@ fn set_up_crew(name: Str) -> Customer {
     people: [boss, supervisor, operator],
     refused: [
       (operator, "POST /wasting-orders"),
+      (operator, "POST /target-age"),
       (operator, "/accounts/*"),
       (operator, "/sheets/*"),
       (supervisor, "/accounts/*"),
@@ -51,6 +53,7 @@ fn set_up_crew(name: Str) -> Customer {
     ],
     never_changes: [
       ([operator], "select * from wasting_order"),
+      ([operator], "select * from target_age"),
       ([operator, supervisor], "select id, role, disabled from st_member"),
     ],
   }

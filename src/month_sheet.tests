@@ -111,7 +111,15 @@ test "whatever a sheet says about the solids that left, it says if it didn't cou
 
   day = time.date(Moment.epoch())
   week = weeks.Week.of(List.filled(7, figures))
-  summary = Summary { day, figures, volume_indexes: [], sludge_age: figures.sludge_age(), week }
+  summary = Summary {
+    day,
+    figures,
+    volume_indexes: [],
+    sludge_age: figures.sludge_age(),
+    week,
+    target_days: none,
+  }
+
   line = age_line(summary, is_over: each(true, false))
   is_a_finding = line.value != "unknown" or line.note.contains("no solids leaving")
   expect line.note.contains("Effluent solids weren't read")

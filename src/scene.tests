@@ -118,6 +118,10 @@ pub fn order_rate(by: TestClient, rate: Int) -> Reply {
   by.post("/wasting-orders", json.object().put("rate", rate).finish())
 }
 
+pub fn set_target(by: TestClient, days: Str) -> Reply {
+  by.post("/target-age", "\{\"days\":{days}\}")
+}
+
 // Sends a statement straight to the database, as another program might.
 pub fn run_sql(statement: sql.Sql) {
   with db.Pool = db.new_pool(), db.Db = test_db.of_scene() {

@@ -1,0 +1,91 @@
+// The sludge age that the plant aims for. A target stands until the next one is set.
+import error
+import json { Json }
+import sql { Row }
+import time { Date }
+import server/db { Tx }
+import server/http { Created }
+import server/members_sql
+import server/row
+import server/row_ids { Id }
+import server/verbs { Verbs }
+import ./access { Supervisor, Targets }
+import ./plant
+import ./shifts { Shift }
+import ./sludge_age { Days }
+
+pub fn add_routes(edit router: http.Router<Text>) { router.change("POST /target-age", set) }
+
+pub type TargetDays = Days where 0.5 <= it <= 100
+
+pub data Target is Json, Row {
+  id: Id<Targets>,
+  days: TargetDays,
+  set_by: Text,
+  set_at: Moment,
+  day: Date,
+  shift: Text,
+  shift_date: Date,
+}
+
+fn all_targets() -> sql.Rows<Target> {
+  """
+    select target_age.id, days, setter.name as set_by, set_at, day, shift, shift_date
+    from {access.targets()}
+    join {members_sql.member_names()} setter on setter.id = target_age.setter_id
+    """
+}
+
+// This goes by id, since a clock can be set back.
+pub fn days_on(edit tx: Tx, day: Date) -> TargetDays? {
+  tx.one<TargetDays>(
+    "select days from {access.targets()} where day <= {day} order by id desc limit 1"
+  )
+}
+
+data NewTarget is Json { days: TargetDays }
+
+// As with orders, this bounds the size of a month's sheet, and it's for each supervisor.
+const max_targets_a_day = 200
+
+fn check_room(edit tx: Tx, supervisor: Supervisor, day: Date) {
+  count = row.required(tx.one<Int>("""
+    select count(*) from {access.targets()} where day = {day} and setter_id = {supervisor.caller.id}
+    """))
+  if count >= max_targets_a_day {
+    fail error.conflict("You've already set {max_targets_a_day} targets today.", code: "day_full")
+  }
+}
+
+fn set(supervisor: Supervisor, edit tx: Tx, new: NewTarget) -> Created<Target> {
+  claim before save(_, _, entry) { entry.days == new.days }
+
+  // Reading the target that this replaces makes two of these take turns. So one that's held up past
+  // midnight starts again with the new time, and can't replace a later one from the day before.
+  _ = tx.one<Int>("select id from {access.targets()} order by id desc limit 1")
+
+  (now, schedule) = (Clock.now(), plant.schedule())
+  entry = Entry {
+    days: new.days,
+    set_at: now,
+    day: schedule.day_at(now),
+    shift: schedule.shift_at(now),
+  }
+
+  check_room(edit tx, supervisor, entry.day)
+  id = save(edit tx, supervisor, entry)
+  Created(row.required(tx.find<Target>(all_targets(), id)))
+}
+
+pub data Entry { days: TargetDays, set_at: Moment, day: Date, shift: Shift }
+
+// Returns the new target's id. The claims in main.stet say what every caller has to pass.
+fn save(edit tx: Tx, supervisor: Supervisor, entry: Entry) -> Int {
+  row.required(tx.execute_one<Int>("""
+    insert into {access.targets_by(supervisor)} (days, setter_id, set_at, day, shift, shift_date)
+    values
+      ({entry.days}, {supervisor.caller.id}, {entry.set_at}, {entry.day}, {entry.shift.name},
+        {entry.shift.date})
+    returning id
+    """))
+}
