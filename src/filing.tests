@@ -5,7 +5,7 @@ import keys
 import time { Date }
 import server/scenarios { Reply, TestClient, kill, start, wait }
 import ./plant_model { Filing, Place, Plant, Rota, last_quarter_hour, moment }
-import ./scene { hire, is_too_late, manager, order_rate, signed_in, with_server }
+import ./scene { hire, is_too_late, manager, order_rate, set_target, signed_in, with_server }
 
 with scenarios, keys.Keys, keys.KeyChecks = scene.database_keys()
 
@@ -27,6 +27,7 @@ type Action =
   | record(Who, Sample)
   | void_last(Who)
   | order
+  | set_target
   | let_pass(Quarters)
   | skip_to_end_of_march_7
   | skip_to_summer_time
@@ -38,8 +39,8 @@ type Actions = List<Action> where it.size <= 16
 // These are all the months that the actions can reach.
 const months: List<Text> = ["2026-10", "2026-11", "2027-02", "2027-03", "2027-04"]
 
-// A reading or an order, as a month's sheet has it. No two have the same value, unless they're
-// void.
+// A reading, an order or a target, as a month's sheet has it. No two have the same value, unless
+// they're void.
 data Entry {
   month: Text,
   filing: Filing,
@@ -79,7 +80,7 @@ fn Model.add(edit self, reply: Reply, at: Moment, kind: Text, expires_at: Moment
     filing,
     at: Moment.from_seconds(at.seconds()),
     kind,
-    value: "{@entries.size}.00",
+    value: if kind == "target_sludge_age" { "{@entries.size}.5" } else { "{@entries.size}.00" },
     expires_at,
   })
 }
@@ -124,6 +125,14 @@ fn Model.order(edit self) {
   expect moment(reply.text_at("expires_at")) == @plant.next_change(issued_at)
   @last_order = (reply.int_at("id"), @plant.next_change(issued_at))
   @add(reply, issued_at, "wasting_order", @plant.next_change(issued_at))
+}
+
+fn Model.set_target(edit self) {
+  before = Clock.now()
+  reply = set_target(manager(), "{@entries.size}.5")
+  set_at = moment(reply.text_at("set_at"))
+  expect before <= set_at <= Clock.now()
+  @add(reply, set_at, "target_sludge_age")
 }
 
 fn Model.restart(edit self, plant: Plant) {
@@ -180,7 +189,16 @@ fn Model.expect_sheets(self) {
   for month in months {
     for line in csv.decode<SheetLine>(meg.get("/sheets/{month}").body, ',') {
       if line.entry == "sludge_age" { continue }
-      shift_date = line.shift_date else panic("a reading or an order has a shift")
+      if line.entry == "week_sludge_age" {
+        target = @entries.last_where(
+          entry => entry.kind == "target_sludge_age" and entry.filing.day <= line.day
+        )
+        expect line.note.cut_text("The target is ").1.map(rest => rest.cut(' ').0)
+          == target.map(entry => entry.value[..])
+        continue
+      }
+
+      shift_date = line.shift_date else panic("every other line has a shift")
       filing = Filing { day: line.day, shift: line.shift, shift_date }
       found.push(Entry {
         month,
@@ -208,6 +226,7 @@ fn play(actions: [Action]) {
         :record(who, sample) => model.record(who, sample.taken_at())
         :void_last(who) => model.void_last(who)
         :order => model.order()
+        :set_target => model.set_target()
         :let_pass(quarters) => skip_to(Clock.now() + quarters * 15m)
         :skip_to_end_of_march_7 => skip_to(moment("2027-03-08T05:45:00Z"))
         :skip_to_summer_time => skip_to(moment("2027-03-14T05:00:00Z"))
@@ -286,6 +305,18 @@ test "orders on a short night, and on each side of a month's end, are on exactly
   ])
 }
 
+test "a target stays on its sheet after a change of zone, and the last one saved applies" {
+  play([
+    :skip_to_end_of_march,
+    :set_target,
+    :restart(Plant { place: :tokyo }),
+    :set_target,
+    :restart(Plant {}),
+    :set_target,
+    :let_pass(1),
+  ])
+}
+
 test "an order that's cut short twice ends at the earlier time" {
   play([
     :restart(Plant { rota: :from_midnight }),
@@ -315,5 +346,20 @@ test "whatever fails, what's accepted is kept, and a retry doesn't add it twice"
     sheet = meg.get("/days/2027-03-01")
     expect retry.status() == 201 and sheet.int_at("{listed}.size") == 1
     expect sheet.json_at("{listed}.0") == retry.body
+  })
+}
+
+test "whatever fails, a target that's accepted is kept, and a retry doesn't add it twice" {
+  set_time_limit(5m)
+  with_server(() => {
+    meg = manager()
+    tablet = meg.with_header("idempotency-key", "k")
+    first = simulate(() => set_target(tablet, "10"))
+    if first.end is :status(201) {
+      expect meg.get("/days/2027-03-01").json_at("target_days") == "10.0"
+    }
+
+    expect set_target(tablet, "10").status() == 201
+    expect meg.get("/sheets/2027-03").body.count("target_sludge_age") == 1
   })
 }

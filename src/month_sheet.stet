@@ -1,5 +1,5 @@
 // A month's bench sheet as CSV, for the regulator. Each day has its readings, its indexes, its
-// orders and its sludge age, in that order.
+// orders, its targets, its sludge age and its week's, in that order.
 import csv
 import time { Date, YearMonth }
 import server/db { Tx }
@@ -12,6 +12,8 @@ import ./measures { Measure }
 import ./orders { Order }
 import ./plant
 import ./readings { Reading }
+import ./sludge_age { Figures, SludgeAge }
+import ./targets { Target }
 import ./volume_index { VolumeIndex }
 import ./weeks
 
@@ -49,7 +51,11 @@ fn download(_: Manager, edit tx: Tx, month: Month) -> Response {
     var lines = found.readings.map(reading_line)
     lines.append(summary.volume_indexes.map(index => index_line(day, index)))
     lines.append(found.wasting_orders.map(order_line))
-    if day <= today { lines.push(age_line(summary, is_over: day < today)) }
+    lines.append(targets.of_day(edit tx, day).map(target_line))
+    if day <= today {
+      lines.append([age_line(summary, is_over: day < today), week_line(summary)])
+    }
+
     for line in lines {
       sheet.write_record(line) catch _ { panic("every Line can be written") }
     }
@@ -125,31 +131,61 @@ fn order_line(order: Order) -> Line {
   }
 }
 
+fn target_line(target: Target) -> Line {
+  Line {
+    day: target.day,
+    time: local_time(target.set_at),
+    shift: target.shift,
+    shift_date: target.shift_date,
+    entry: "target_sludge_age",
+    value: "{target.days}",
+    unit: "d",
+    by: target.set_by,
+  }
+}
+
 fn age_line(summary: Summary, is_over: Bool) -> Line {
   claim result.value == if summary.sludge_age is :known(age) { "{age.days}" } else { "unknown" }
 
   var notes = List<Text>()
-  value = match summary.sludge_age {
-    :known(age) => {
-      // This may have been recorded in an earlier month, and so not be on the sheet.
-      volume = summary.figures.aeration_volume else panic("an age needs the volume")
-      notes.push("The aeration volume is {volume} m3.")
-      "{age.days}"
-    }
-    :unknown(why) => {
-      notes.push(
-        why.missing.map(measure => "There's no reading of {measure.name}.")
-          else "The readings show no solids leaving."
-      )
-      "unknown"
-    }
+  if summary.sludge_age is :known(_) {
+    // This may have been recorded in an earlier month, and so not be on the sheet.
+    volume = summary.figures.aeration_volume else panic("an age needs the volume")
+    notes.push("The aeration volume is {volume} m3.")
   }
 
-  lacks_reading = summary.sludge_age is :unknown(why) and why.reason == :missing_reading
-  if summary.figures.effluent_solids is none and not lacks_reading {
+  notes.append(age_notes(summary.sludge_age, summary.figures))
+  if not is_over { notes.push("The day isn't over.") }
+  value = age_value(summary.sludge_age)
+  Line { day: summary.day, entry: "sludge_age", value, unit: "d", note: notes.join(" ") }
+}
+
+fn week_line(summary: Summary) -> Line {
+  claim result.value
+    == if summary.week.sludge_age is :known(age) { "{age.days}" } else { "unknown" }
+
+  var notes: List<Text> = ["The week is {weeks.first_day(summary.day)} to {summary.day}."]
+  if summary.target_days is some(days) { notes.push("The target is {days} d.") }
+  notes.append(age_notes(summary.week.sludge_age, summary.week.figures))
+  value = age_value(summary.week.sludge_age)
+  Line { day: summary.day, entry: "week_sludge_age", value, unit: "d", note: notes.join(" ") }
+}
+
+fn age_value(age: SludgeAge) -> Text {
+  if age is :known(known) { "{known.days}" } else { "unknown" }
+}
+
+// Says why an age is unknown, and whether it leaves out the effluent.
+fn age_notes(age: SludgeAge, figures: Figures) -> List<Text> {
+  var notes = List<Text>()
+  if age is :unknown(why) {
+    if why.missing is some(measure) { return ["There's no reading of {measure.name}."] }
+    notes.push("The readings show no solids leaving.")
+  }
+
+  if figures.effluent_solids is none {
     notes.push("Effluent solids weren't read, and aren't counted.")
   }
 
-  if not is_over { notes.push("The day isn't over.") }
-  Line { day: summary.day, entry: "sludge_age", value, unit: "d", note: notes.join(" ") }
+  notes
 }

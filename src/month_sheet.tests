@@ -3,10 +3,9 @@ import keys
 import server/scenarios { TestClient, anonymous, move_clock }
 import ./measures { Measure, Value }
 import ./plant_model { moment }
-import ./sludge_age { Figures }
 import ./scene {
   enter, enter_settled, enter_usual_day, hire, manager, order_rate, try_add_account, signed_in,
-  set_clock, void_reading, with_server,
+  set_clock, set_target, void_reading, with_server,
 }
 
 with scenarios, keys.Keys, keys.KeyChecks = scene.database_keys()
@@ -120,7 +119,8 @@ test "whatever a sheet says about the solids that left, it says if it didn't cou
     target_days: none,
   }
 
-  line = age_line(summary, is_over: each(true, false))
+  line =
+    each(age_line(summary, is_over: true), age_line(summary, is_over: false), week_line(summary))
   is_a_finding = line.value != "unknown" or line.note.contains("no solids leaving")
   expect line.note.contains("Effluent solids weren't read")
     == (is_a_finding and figures.effluent_solids is none)
@@ -143,6 +143,81 @@ test "this month's sheet has the orders and the voided readings, and stops at to
     expect voided.note.ends_with(": a \"typo\",\nsorry")
     ages = lines_of(meg, "2027-03", "sludge_age")
     expect ages.size == 1 and ages[0].note.ends_with("The day isn't over.")
+  })
+}
+
+test "each day's age is followed by its week's, whose note has its dates and the day's target" {
+  with_server(() => {
+    _ = set_target(scene.after_weekday_wasting(), "10")
+    lines = csv.decode<Line>(manager().get("/sheets/2027-01").body, ',')
+    for i, line in lines {
+      if line.entry != "sludge_age" { continue }
+      expect lines[i + 1].entry == "week_sludge_age" and lines[i + 1].day == line.day
+    }
+
+    expect lines_of(manager(), "2027-01", "sludge_age")[16].value == "unknown"
+    ages = lines
+      .filter(line => line.entry == "week_sludge_age")
+      .map(line => "{line.value} {line.unit}: {line.note}")
+    expect ages.size == 17
+    expect ages[0]
+      == "unknown d: The week is 2026-12-26 to 2027-01-01. There's no reading of waste_flow."
+    expect ages[15] == "9.7 d: The week is 2027-01-10 to 2027-01-16."
+    expect ages[16] == "11.1 d: The week is 2027-01-11 to 2027-01-17. The target is 10.0 d."
+  })
+}
+
+test "a week's line counts last month's days, and says what left and whether the effluent was read" {
+  with_server(() => {
+    meg = manager()
+    scene.enter_all(
+      meg,
+      [
+        ("aeration_volume", "4000"),
+        ("mixed_liquor_solids", "2500"),
+        ("waste_solids", "8000"),
+        ("waste_flow", "100"),
+      ],
+      "2027-01-26",
+    )
+    _ = enter(meg, "waste_flow", "0", "2027-02-02T08:00")
+    ages = lines_of(meg, "2027-02", "week_sludge_age").map(line => "{line.value}: {line.note}")
+    effluent = "Effluent solids weren't read, and aren't counted."
+    expect ages[0] == "12.5: The week is 2027-01-26 to 2027-02-01. {effluent}"
+    expect ages[1]
+      == "unknown: The week is 2027-01-27 to 2027-02-02. The readings show no solids leaving. {effluent}"
+  })
+}
+
+test "each target has one line, after its day's orders" {
+  with_server(() => {
+    (meg, sue) = (manager(), hire("sue", "supervisor"))
+    _ = set_target(sue, "10")
+    _ = order_rate(sue, 120)
+    _ = set_target(meg, "12.5")
+    lines = csv.decode<Line>(meg.get("/sheets/2027-03").body, ',')
+    expect lines.map(line => line.entry).join(" ")
+      == "wasting_order target_sludge_age target_sludge_age sludge_age week_sludge_age"
+    expect lines[1..3].map(line => "{line.shift} {line.value} {line.unit} {line.by}").join(", ")
+      == "night 10.0 d sue, night 12.5 d meg"
+    expect lines[1].time.starts_with("2027-03-01T03:00:")
+      and lines[1].shift_date == Date.of(2027, 2, 28)
+  })
+}
+
+test "next month's readings and targets leave a month's sheet exactly as it was" {
+  with_server(() => {
+    _ = scene.after_weekday_wasting()
+    set_clock("2027-02-01T10:00:00")
+    meg = manager()
+    _ = enter(meg, "waste_flow", "60", "2027-01-31T08:00")
+    filed = meg.get("/sheets/2027-01").body
+    _ = enter(meg, "waste_flow", "120", "2027-02-01T08:00")
+    expect set_target(meg, "15").status() == 201
+    first = meg.get("/days/2027-02-01")
+    expect first.json_at("week.figures.waste_flow") == "90.00"
+      and first.int_at("week.days_read.waste_flow") == 2
+    expect meg.get("/sheets/2027-01").body == filed
   })
 }
 

@@ -36,6 +36,10 @@ fn all_targets() -> sql.Rows<Target> {
     """
 }
 
+pub fn of_day(edit tx: Tx, day: Date) -> List<Target> {
+  tx.all<Target>("select * from {all_targets()} found where day = {day} order by id")
+}
+
 // This goes by id, since a clock can be set back.
 pub fn days_on(edit tx: Tx, day: Date) -> TargetDays? {
   tx.one<TargetDays>(

@@ -115,7 +115,7 @@ try:
     days = json.loads(timed_get("/trend?days=92&to=2025-12-31", token))["days"]
     assert [index["ml_per_g"] for day in days for index in day["volume_indexes"]] == [120] * 93_000
     lines = list(csv.DictReader(io.StringIO(timed_get("/sheets/2025-12", token))))
-    assert len(lines) == 32 * (2000 + 1000) + 31 * (orders_a_day + 1)
+    assert len(lines) == 32 * (2000 + 1000) + 31 * (orders_a_day + 2)
     assert all(line["value"] == "120" for line in lines if line["entry"] == "sludge_volume_index")
 
     # The fullest day is closed to an operator, and the manager can still void on it.
