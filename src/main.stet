@@ -13,6 +13,7 @@ import server/session
 import server/session_sql
 import ./access { Person, Role }
 import ./accounts
+import ./advice
 import ./bench_sheet
 import ./database
 import ./month_sheet
@@ -104,6 +105,7 @@ fn add_routes(edit router: http.Router<Text>) {
   readings.add_routes(edit router)
   orders.add_routes(edit router)
   targets.add_routes(edit router)
+  advice.add_routes(edit router)
   bench_sheet.add_routes(edit router)
   month_sheet.add_routes(edit router)
   router.health("/healthz", () => true)

@@ -199,7 +199,7 @@ pub fn Figures.sludge_age(self) -> SludgeAge {
   :known(Known { days: Days.units(Int(tenths)), counts_effluent: @effluent_solids is not none })
 }
 
-fn mass(volume: Value, solids: Value) -> i128 { i128(volume.units) * i128(solids.units) }
+pub fn mass(volume: Value, solids: Value) -> i128 { i128(volume.units) * i128(solids.units) }
 
 fn lacks(measure: Measure) -> SludgeAge {
   :unknown(Unknown { reason: :missing_reading, missing: measure })

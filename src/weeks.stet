@@ -89,3 +89,7 @@ fn figures_on(edit tx: Tx, day: Date) -> Figures {
 pub fn days_before(edit tx: Tx, day: Date) -> List<Figures> {
   first_day(day).through(day)[..6].map(earlier => figures_on(edit tx, earlier))
 }
+
+pub fn of_day(edit tx: Tx, day: Date) -> Week {
+  Week.of(first_day(day).through(day).map(each_day => figures_on(edit tx, each_day)))
+}
