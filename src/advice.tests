@@ -1,7 +1,8 @@
 import keys
 import server/scenarios { TestClient, kill, start, wait }
 import ./scene {
-  Sample, after_weekday_wasting, enter, hire, set_target, void_reading, weekday, with_server,
+  Sample, after_weekday_wasting, enter, hire, order_rate, set_target, void_reading, weekday,
+  with_server,
 }
 
 with scenarios, keys.Keys, keys.KeyChecks = scene.database_keys()
@@ -62,10 +63,11 @@ test "the effluent counts as it does for an age" {
     expect advice_for(sue)
       == "\{\"status\":\"known\",\"rate\":{rate},\"reaches_target\":{reaches_target},"
         + "\"counts_effluent\":{counts_effluent}\}"
+    expect order_rate(sue, 100).json_at("suggested_rate") == rate
   })
 }
 
-test "advice that can't be given says why" {
+test "advice that can't be given says why, and doesn't stop an order" {
   (samples, volume, why) = each(
     (weekday_with("waste_solids", none), "4000", `"missing_reading","missing":"waste_solids"`),
     (weekday_with("waste_solids", "10"), "4000", `"waste_too_thin"`),
@@ -78,6 +80,9 @@ test "advice that can't be given says why" {
     _ = set_target(sue, "10")
     expect sue.get("/wasting-advice").status() == 200
     expect advice_for(sue) == "\{\"status\":\"unknown\",\"reason\":{why}\}"
+    order = order_rate(sue, 100)
+    expect order.status() == 201 and order.json_at("target_days") == "10.0"
+    expect not order.contains("suggested_rate")
   })
 }
 

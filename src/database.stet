@@ -97,5 +97,13 @@ pub Migrations is db.Schema {
     ),
     db_rules.on_update("target_is_never_altered", "target_age", "false"),
     db_rules.on_delete("target_is_never_deleted", "target_age", "false"),
+    db.step(
+      "add_advice_to_orders",
+      """
+        alter table wasting_order
+          add column target_days numeric(4, 1) check (target_days between 0.5 and 100),
+          add column suggested_rate numeric(11, 2) check (suggested_rate between 0 and 100000000)
+        """,
+    ),
   ]
 }

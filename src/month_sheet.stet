@@ -118,6 +118,9 @@ fn order_line(order: Order) -> Line {
     note.add(" A new schedule brought that forward from {local_time(first)}.")
   }
 
+  if order.target_days is some(days) { note.add(" The target was {days} d.") }
+  if order.suggested_rate is some(rate) { note.add(" The suggested rate was {rate} m3/d.") }
+
   Line {
     day: order.day,
     time: local_time(order.issued_at),

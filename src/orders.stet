@@ -10,9 +10,11 @@ import server/row
 import server/row_ids { Id }
 import server/verbs { Verbs }
 import ./access { Orders, Person, Supervisor }
+import ./advice
 import ./measures { Value }
 import ./plant
 import ./shifts { Schedule, Shift }
+import ./targets { TargetDays }
 
 pub fn add_routes(edit router: http.Router<Text>) {
   router.change("POST /wasting-orders", issue)
@@ -20,7 +22,8 @@ pub fn add_routes(edit router: http.Router<Text>) {
 }
 
 // The rate is in m3/d, as the waste flow is. If a new schedule has cut the order short,
-// `first_expires_at` is the expiry that it was issued with.
+// `first_expires_at` is the expiry that it was issued with. The target and the suggested rate are
+// as they stood at its issue.
 pub data Order is Json, Row {
   id: Id<Orders>,
   rate: Value,
@@ -31,6 +34,8 @@ pub data Order is Json, Row {
   day: Date,
   shift: Text,
   shift_date: Date,
+  target_days: TargetDays? = none,
+  suggested_rate: Value? = none,
 }
 
 // An order's expiry is the earliest that any schedule has given it.
@@ -39,7 +44,7 @@ fn all_orders() -> sql.Rows<Order> {
     select wasting_order.id, rate, issuer.name as issued_by, issued_at,
       coalesce(early.at, expires_at) as expires_at,
       case when early.at is not null then expires_at end as first_expires_at,
-      day, shift, shift_date
+      day, shift, shift_date, target_days, suggested_rate
     from {access.orders()}
     join {members_sql.member_names()} issuer on issuer.id = wasting_order.issuer_id
     left join (
@@ -77,30 +82,41 @@ fn issue(supervisor: Supervisor, edit tx: Tx, new: NewOrder) -> Created<Order> {
   _ = find_latest(edit tx)
 
   (now, schedule) = (Clock.now(), plant.schedule())
-  shift = schedule.shift_at(now)
+  (day, shift) = (schedule.day_at(now), schedule.shift_at(now))
+  check_room(edit tx, supervisor, day)
+  report = advice.of_day(edit tx, day)
   entry = Entry {
     rate: new.rate,
     issued_at: now,
     expires_at: shift.ends_at,
-    day: schedule.day_at(now),
+    day,
     shift,
+    target_days: report.target_days,
+    suggested_rate: if report.advice is :known(known) { known.rate } else { none },
   }
 
-  check_room(edit tx, supervisor, entry.day)
   id = save(edit tx, supervisor, entry)
   Created(row.required(tx.find<Order>(all_orders(), id)))
 }
 
-pub data Entry { rate: Value, issued_at: Moment, expires_at: Moment, day: Date, shift: Shift }
+pub data Entry {
+  rate: Value,
+  issued_at: Moment,
+  expires_at: Moment,
+  day: Date,
+  shift: Shift,
+  target_days: TargetDays?,
+  suggested_rate: Value?,
+}
 
 // Returns the new order's id. The claims in main.stet say what every caller has to pass.
 fn save(edit tx: Tx, supervisor: Supervisor, entry: Entry) -> Int {
   row.required(tx.execute_one<Int>("""
     insert into {access.orders_by(supervisor)}
-      (rate, issuer_id, issued_at, expires_at, day, shift, shift_date)
+      (rate, issuer_id, issued_at, expires_at, day, shift, shift_date, target_days, suggested_rate)
     values
       ({entry.rate}, {supervisor.caller.id}, {entry.issued_at}, {entry.expires_at}, {entry.day},
-        {entry.shift.name}, {entry.shift.date})
+        {entry.shift.name}, {entry.shift.date}, {entry.target_days}, {entry.suggested_rate})
     returning id
     """))
 }

@@ -1,9 +1,13 @@
 import keys
+import sql
 import tasks
 import zone
 import server/scenarios { Reply, TestClient, kill, move_clock, set_peer, start, wait }
 import ./plant_model { moment }
-import ./scene { account_path, breaks_rule, hire, manager, order_rate, run_sql, with_server }
+import ./scene {
+  account_path, after_weekday_wasting, breaks_rule, enter, hire, manager, order_rate, run_sql,
+  set_target, void_reading, with_server,
+}
 
 with scenarios, keys.Keys, keys.KeyChecks = scene.database_keys()
 
@@ -165,6 +169,74 @@ test "a late retry of an order doesn't put it in force on the next shift" {
     wait(3h)
     expect order_rate(sue, 120).body == issued.body
     expect current(sue).json_at("in_force") == "null"
+  })
+}
+
+test "an order keeps the target and the suggested rate that stood at its issue" {
+  with_server(() => {
+    sue = after_weekday_wasting()
+    first = order_rate(sue, 140)
+    _ = set_target(sue, "10")
+    expect current(sue).json_at("in_force") == first.body
+    second = order_rate(sue, 110)
+    _ = set_target(sue, "12")
+    expect sue.get("/wasting-advice").json_at("advice.rate") == "91.78"
+    expect not first.contains("target_days") and not first.contains("suggested_rate")
+    expect second.json_at("rate") == "110.00"
+      and second.text_at("expires_at") == "2027-01-17T20:00:00.000Z"
+    expect second.json_at("target_days") == "10.0" and second.json_at("suggested_rate") == "112.64"
+
+    late = enter(sue, "mixed_liquor_solids", "3100", "2027-01-15T16:00")
+    expect current(sue).json_at("in_force") == second.body
+    _ = void_reading(sue, late)
+    expect sue.get("/days/2027-01-17").json_at("wasting_orders") == "[{first.body},{second.body}]"
+
+    sheet = manager().get("/sheets/2027-01").body
+    runs = "It runs until 2027-01-17T14:00:00-06:00, or the next order."
+    expect sheet.contains("140.00,m3/d,sue,,\"{runs}\"")
+    expect sheet.contains(
+      "110.00,m3/d,sue,,\"{runs} The target was 10.0 d. The suggested rate was 112.64 m3/d.\""
+    )
+    expect sheet.count("target_sludge_age,,,10.0,") == 1
+      and sheet.count("target_sludge_age,,,12.0,") == 1
+
+    wait(4h)
+    _ = set_target(sue, "15")
+    expect current(sue).json_at("in_force") == "null"
+      and current(sue).json_at("expired") == second.body
+  })
+}
+
+test "an order that's issued amid new readings and targets has a suggested rate that fits its target" {
+  with_server(() => {
+    (sue, sam, oli) = (after_weekday_wasting(), hire("sam", "supervisor"), hire("oli", "operator"))
+    _ = set_target(sam, "10")
+    replies = tasks.map_index(8, i => match i {
+      0 => order_rate(sue, 110)
+      1 => set_target(sam, "12")
+      else => enter(oli, "return_flow", "{i}", "2027-01-17T08:00")
+    })
+
+    expect replies.all(reply => reply.status() == 201)
+    stood = "{replies[0].json_at("target_days")} {replies[0].json_at("suggested_rate")}"
+    expect stood == "10.0 112.64" or stood == "12.0 91.78"
+    expect current(oli).json_at("in_force") == replies[0].body
+  })
+}
+
+test "an order from before there were targets is still in force, and has neither" {
+  old_rows: sql.Sql = """
+    insert into st_member (id, name, login_name, stamp) values ('sue', 'sue', 'sue', '');
+    insert into wasting_order (rate, issuer_id, issued_at, expires_at, day, shift, shift_date)
+    values (120, 'sue', '2027-03-01T08:00Z', '2027-03-01T12:00Z', '2027-03-01', 'night', '2027-02-28')
+    """
+  scene.with_old_database(migrations: 17, inserts: [old_rows], scene: () => {
+    meg = manager()
+    _ = set_target(meg, "10")
+    expect current(meg).json_at("in_force")
+      == `{"id":1,"rate":120.00,"issued_by":"sue","issued_at":"2027-03-01T08:00:00.000Z",`
+        + `"expires_at":"2027-03-01T12:00:00.000Z","day":"2027-03-01","shift":"night",`
+        + `"shift_date":"2027-02-28"}`
   })
 }
 

@@ -14,9 +14,18 @@ import ./plant_model
 pub const usual_zone: Text = "PLANT_TIME_ZONE=America/Chicago"
 pub const usual_shifts: Text = "SHIFTS=day=06:00,evening=14:00,night=22:00"
 
-pub fn with_server(scene: fn()) {
+pub fn with_server(scene: fn()) { with_old_database(database.Migrations.steps.size, [], scene) }
+
+// The database has had only its first migrations, and the server runs the rest as it starts.
+pub fn with_old_database(migrations: Size, inserts: [sql.Sql], scene: fn()) {
   settings = ["MANAGER_NAME=meg", "MANAGER_PASSWORD={password_of("meg")}", usual_zone, usual_shifts]
-  test_db.run(main.main, database.Migrations.steps, settings: settings.map(s => s[..]), scene)
+  test_db.run(
+    main.main,
+    database.Migrations.steps[..migrations],
+    settings: settings.map(s => s[..]),
+    inserts: inserts,
+    scene: scene,
+  )
 }
 
 // The test database accepts any client, so its password is empty.
