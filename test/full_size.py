@@ -1,7 +1,7 @@
 #!/usr/bin/env python3
 # Runs the built server at the largest size that its limits allow: a whole crew entering readings at
-# once, and then a quarter in which every day is full. PROGRAM is the server, PORT is a free port,
-# and DATABASE_URL is an empty database.
+# once, a quarter in which every day is full, and orders on a full week. PROGRAM is the server, PORT
+# is a free port, and DATABASE_URL is an empty database.
 import concurrent.futures
 import csv
 import http.client
@@ -10,6 +10,7 @@ import json
 import os
 import socket
 import subprocess
+import threading
 import time
 
 PORT = int(os.environ["PORT"])
@@ -70,11 +71,21 @@ def timed_get(path, token):
     return text
 
 
-def fill_quarter(orders_a_day):
+def run_sql(statement):
+    subprocess.run(["psql", "-q", "-v", "ON_ERROR_STOP=1", "-c", statement, os.environ["DATABASE_URL"]], check=True)
+
+
+def hire(name, role, manager):
+    """Adds an account, and returns its token."""
+    call("POST", "/accounts", manager, {"name": name, "role": role, "password": PASSWORD})
+    return json.loads(call("POST", "/login", body={"name": name, "password": PASSWORD}))["token"]
+
+
+def fill_quarter(orders_a_day, targets_a_day):
     """Gives each day 1,000 settled volumes and 1,000 solids readings, the most pairs possible. The last
     has as many again, as if ten more people had each used their share of a full day. Each day
-    of December gets its orders too."""
-    statement = f"""
+    of December gets its orders and targets too."""
+    run_sql(f"""
         insert into reading (measure, minutes, value, taken_at, day, shift, shift_date, recorder_id, recorded_at)
         select measure, minutes, value, (day + n * interval '40 s') at time zone 'UTC', day, 'day', day, id, now()
         from st_member, generate_series(timestamp '2025-10-01', '2025-12-31', '1 day') day,
@@ -84,9 +95,37 @@ def fill_quarter(orders_a_day):
         select n, id, (day + interval '8 h') at time zone 'UTC', (day + interval '18 h') at time zone 'UTC', day, 'day', day
         from st_member, generate_series(timestamp '2025-12-01', '2025-12-31', '1 day') day,
           generate_series(1, {orders_a_day}) n;
-        analyze reading, wasting_order
-        """
-    subprocess.run(["psql", "-q", "-v", "ON_ERROR_STOP=1", "-c", statement, os.environ["DATABASE_URL"]], check=True)
+        insert into target_age (days, setter_id, set_at, day, shift, shift_date)
+        select extract(day from day), id, (day + interval '8 h') at time zone 'UTC', day, 'day', day
+        from st_member, generate_series(timestamp '2025-12-01', '2025-12-31', '1 day') day,
+          generate_series(1, {targets_a_day}) n
+        order by day;
+        analyze reading, wasting_order, target_age
+        """)
+
+
+def fill_this_week():
+    """Gives 4,000 readings to each day of this week, and to tomorrow in case midnight passes. With a
+    target of 10, they suggest a rate of 112.64."""
+    run_sql("""
+        insert into reading (measure, value, taken_at, day, shift, shift_date, recorder_id, recorded_at)
+        select measure, value, day::timestamp at time zone 'UTC', day, 'night', day - 1, id, now()
+        from st_member, generate_series(-6, 1) n, generate_series(1, 800) repeats,
+          lateral (select (now() at time zone 'UTC')::date + n) dates (day),
+          (values ('aeration_volume', 4000), ('mixed_liquor_solids', 2500), ('waste_solids', 8000),
+            ('effluent_solids', 10), ('influent_flow', 10000)) kind (measure, value)
+        where name = 'meg';
+        analyze reading
+        """)
+
+
+def keep_recording(token, until):
+    """Enters readings until the event is set, or there's no room for them."""
+    while not until.is_set():
+        status, text = send("POST", "/readings", token, {"measure": "return_flow", "value": 100})
+        if status != 201:
+            assert json.loads(text)["error"] == "day_full", (status, text)
+            return
 
 
 for name, value in [("SHIFTS", "day=06:00,night=06:00"), ("PLANT_TIME_ZONE", "Nowhere/Special")]:
@@ -110,17 +149,19 @@ try:
     # Whatever adds a line to a sheet has a limit, and the sheet can be had with every day at it.
     assert flood("/readings", token, reading) == 2000 - 300
     orders_a_day = 10 * flood("/wasting-orders", token, {"rate": 120})  # That's from ten supervisors.
-    fill_quarter(orders_a_day)
+    targets_a_day = 10 * flood("/target-age", token, {"days": 10})
+    fill_quarter(orders_a_day, targets_a_day)
     assert len(json.loads(timed_get("/days/2025-12-31", token))["readings"]) == 4000
     days = json.loads(timed_get("/trend?days=92&to=2025-12-31", token))["days"]
     assert [index["ml_per_g"] for day in days for index in day["volume_indexes"]] == [120] * 93_000
+    assert [day.get("target_days") for day in days] == [None] * 61 + list(range(1, 32))
+    assert [day["week"]["days_read"]["mixed_liquor_solids"] for day in days] == [1, 2, 3, 4, 5, 6] + [7] * 86
     lines = list(csv.DictReader(io.StringIO(timed_get("/sheets/2025-12", token))))
-    assert len(lines) == 32 * (2000 + 1000) + 31 * (orders_a_day + 2)
+    assert len(lines) == 32 * (2000 + 1000) + 31 * (orders_a_day + targets_a_day + 2)
     assert all(line["value"] == "120" for line in lines if line["entry"] == "sludge_volume_index")
 
     # The fullest day is closed to an operator, and the manager can still void on it.
-    call("POST", "/accounts", token, {"name": "oli", "role": "operator", "password": PASSWORD})
-    operator = json.loads(call("POST", "/login", body={"name": "oli", "password": PASSWORD}))["token"]
+    operator = hire("oli", "operator", token)
     sheet = call("GET", "/days/2025-12-31", token)
     voiding = (f"/readings/{json.loads(sheet)['readings'][-1]['id']}/void", {"reason": "x" * 200})
     for path, body in [("/readings", {**reading, "taken_at": "2025-12-31T08:00:00Z"}), voiding]:
@@ -128,6 +169,27 @@ try:
         assert (status, json.loads(text)["error"]) == (403, "too_late"), (path, status, text)
     assert call("GET", "/days/2025-12-31", token) == sheet
     call("POST", voiding[0], token, voiding[1])
+
+    # An order reads the whole week for its suggested rate, and a crew that's adding to that week
+    # doesn't keep it from being saved.
+    fill_this_week()
+    supervisor = hire("sue", "supervisor", token)
+    call("POST", "/target-age", supervisor, {"days": 10})
+    assert json.loads(timed_get("/wasting-advice", operator))["advice"]["rate"] == 112.64
+    tablets = [hire(f"operator {n}", "operator", token) for n in range(6)]
+    done = threading.Event()
+    with concurrent.futures.ThreadPoolExecutor(len(tablets)) as crew:
+        recording = [crew.submit(keep_recording, tablet, done) for tablet in tablets]
+        try:
+            for _ in range(5):
+                began = time.monotonic()
+                order = json.loads(call("POST", "/wasting-orders", supervisor, {"rate": 110}))
+                print(f"an order on a full and busy week: {time.monotonic() - began:.1f} s")
+                assert (order["rate"], order["target_days"], order["suggested_rate"]) == (110, 10, 112.64)
+        finally:
+            done.set()
+    for tablet in recording:
+        tablet.result()
 finally:
     server.kill()
     server.wait()
