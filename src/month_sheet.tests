@@ -1,6 +1,6 @@
 import json
 import keys
-import server/scenarios { TestClient, anonymous, move_clock }
+import server/scenarios { Reply, TestClient, anonymous, move_clock }
 import ./measures { Measure, Value }
 import ./plant_model { moment }
 import ./scene {
@@ -277,5 +277,47 @@ test "from the 8th of the next month on, nothing that an operator does changes a
     }
 
     expect meg.get("/sheets/2027-01").body == filed
+  })
+}
+
+// These are all on 1 or 2 February, and a voiding is of the reading before it.
+type HoursIntoMonth = Int where 0 <= it <= 47
+type LaterEntry = record(Measure, HoursIntoMonth) | void | set_target | order
+type LaterEntries = List<LaterEntry> where it.size <= 8
+
+test "nothing that's filed under a later day changes a day's week or target, or its month's sheet" (
+  entries: LaterEntries,
+) {
+  set_time_limit(2m)
+  with_server(() => {
+    set_clock("2027-01-31T23:59:00")
+    enter_usual_day(manager(), "2027-01-31")
+    _ = set_target(manager(), "10")
+
+    set_clock("2027-02-02T23:00:00")
+    meg = manager()
+    paths = ["/days/2027-01-31", "/trend?days=2&to=2027-01-31", "/sheets/2027-01"]
+    filed = paths.map(path => meg.get(path).body)
+    var last: Reply? = none
+    for entry in entries {
+      reply = match entry {
+        :record(measure, hours) => {
+          at = "2027-02-0{1 + hours / 24}T{(hours % 24).zero_pad(2)}:00"
+          if measure == :settled_volume {
+            enter_settled(meg, 0, 700, at)
+          } else {
+            enter(meg, measure.name, "700", at)
+          }
+        }
+        :void => void_reading(meg, last.take() else continue)
+        :set_target => set_target(meg, "15")
+        :order => order_rate(meg, 120)
+      }
+
+      expect reply.status() == if entry == :void { 200 } else { 201 }
+      if entry is :record(_, _) { last = reply }
+    }
+
+    expect paths.map(path => meg.get(path).body) == filed
   })
 }
