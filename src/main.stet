@@ -81,14 +81,12 @@ claim before orders.save(_, _, entry) {
   }
 }
 
-// Whatever route saves a target, it's filed under the present day and shift.
+// Whatever route saves a target, it's filed under the day and the shift in which it's set.
 claim never uses access.targets_by except [targets.save]
 
-claim before targets.save(_, _, entry) inside db.change {
-  last Clock.now() returned now and any plant.schedule() returned schedule {
-    entry.set_at == now
-      and entry.day == schedule.day_at(now)
-      and entry.shift == schedule.shift_at(now)
+claim before targets.save(_, _, entry) {
+  any plant.schedule() returned schedule {
+    entry.day == schedule.day_at(entry.set_at) and entry.shift == schedule.shift_at(entry.set_at)
   }
 }
 

@@ -77,6 +77,14 @@ fn issue(supervisor: Supervisor, edit tx: Tx, new: NewOrder) -> Created<Order> {
     entry.rate == new.rate and last Clock.now() returned now and entry.issued_at == now
   }
 
+  // The advice is noted on the order, whatever it says.
+  claim before save(_, _, entry) {
+    last advice.of_day(_, _) returned report
+      and report.day == entry.day
+      and entry.target_days == report.target_days
+      and entry.suggested_rate == if report.advice is :known(known) { known.rate } else { none }
+  }
+
   // Reading the order that this replaces makes two issues take turns. So one that's held up past a
   // shift change starts again with the new time, and can't replace a later one once it has expired.
   _ = find_latest(edit tx)

@@ -121,11 +121,11 @@ pub type SludgeAge = known(Known) | unknown(Unknown)
 pub SludgeAge is Json { tag = :member("status") }
 
 // These amounts are in ten-thousandths of a gram, since mg/L × m3 is grams.
-spec fn grams_held(figures: Figures) -> Int {
+pub spec fn grams_held(figures: Figures) -> Int {
   (figures.aeration_volume else 0).units * (figures.mixed_liquor_solids else 0).units
 }
 
-spec fn grams_leaving(figures: Figures) -> Int {
+pub spec fn grams_leaving(figures: Figures) -> Int {
   waste_flow = (figures.waste_flow else 0).units
   effluent_flow = max((figures.influent_flow else 0).units - waste_flow, 0)
   waste_flow * (figures.waste_solids else 0).units

@@ -62,7 +62,13 @@ fn check_room(edit tx: Tx, supervisor: Supervisor, day: Date) {
 }
 
 fn set(supervisor: Supervisor, edit tx: Tx, new: NewTarget) -> Created<Target> {
-  claim before save(_, _, entry) { entry.days == new.days }
+  claim before save(_, _, entry) {
+    entry.days == new.days and last Clock.now() returned now and entry.set_at == now
+  }
+
+  // A target can't issue an order, or cut one short.
+  claim never uses access.orders_by
+  claim never uses access.early_expiries
 
   // Reading the target that this replaces makes two of these take turns. So one that's held up past
   // midnight starts again with the new time, and can't replace a later one from the day before.

@@ -25,6 +25,52 @@ const no_solids_left: SludgeAge = :unknown(Unknown { reason: :no_solids_left })
 
 pub fn Week.of(days: [Figures]) -> Week {
   require days.size == 7
+  claim is_mean(
+    result.figures.mixed_liquor_solids,
+    result.days_read.mixed_liquor_solids,
+    days.map(day => day.mixed_liquor_solids),
+  )
+  claim is_mean(
+    result.figures.return_solids,
+    result.days_read.return_solids,
+    days.map(day => day.return_solids),
+  )
+  claim is_mean(
+    result.figures.waste_solids,
+    result.days_read.waste_solids,
+    days.map(day => day.waste_solids),
+  )
+  claim is_mean(
+    result.figures.effluent_solids,
+    result.days_read.effluent_solids,
+    days.map(day => day.effluent_solids),
+  )
+  claim is_mean(
+    result.figures.influent_flow,
+    result.days_read.influent_flow,
+    days.map(day => day.influent_flow),
+  )
+  claim is_mean(
+    result.figures.return_flow,
+    result.days_read.return_flow,
+    days.map(day => day.return_flow),
+  )
+  claim is_mean(
+    result.figures.waste_flow,
+    result.days_read.waste_flow,
+    days.map(day => day.waste_flow),
+  )
+  claim is_mean(
+    result.figures.aeration_volume,
+    result.days_read.aeration_volume,
+    days.map(day => day.aeration_volume),
+  )
+  claim result.sludge_age
+    == if every day in days { day.sludge_age() == no_solids_left } {
+      no_solids_left
+    } else {
+      result.figures.sludge_age()
+    }
 
   mixed_liquor_solids = Mean.of(days.map(day => day.mixed_liquor_solids))
   return_solids = Mean.of(days.map(day => day.return_solids))
@@ -65,9 +111,20 @@ pub fn Week.of(days: [Figures]) -> Week {
   }
 }
 
+// Says whether `mean` is that of the figures that exist, to the nearest hundredth, where a half
+// goes up, and `count` is how many there are. There's no mean if there are none.
+spec fn is_mean(mean: Value?, count: Int, figures: [Value?]) -> Bool {
+  if count != figures.count(figure => figure is not none) { return false }
+  value = mean else return count == 0
+  total = figures.sum(figure => (figure else 0).units)
+  (2 * value.units - 1) * count <= 2 * total < (2 * value.units + 1) * count
+}
+
 data Mean { figure: Value?, days: Int }
 
 fn Mean.of(figures: [Value?]) -> Mean {
+  claim is_mean(result.figure, result.days, figures)
+
   var total: Amount = 0, days = 0
   for figure in figures {
     total += figure else continue
