@@ -112,9 +112,9 @@ fn Advice.of(figures: Figures, target_days: TargetDays?) -> Advice {
     nearest(held, tenths * waste_solids.units)
   }
 
+  // The exact flow is within half a hundredth, so it rounds to over the limit just if this is.
   prove excess_age(figures, target, 2 * hundredths - 1, 2) >= 0
   prove excess_age(figures, target, 2 * hundredths + 1, 2) < 0
-  proof more_wasting_lowers_the_age(figures, target, 20_000_000_001, 2 * hundredths - 1, 2)
   proof more_wasting_lowers_the_age(figures, target, 2 * hundredths + 1, 20_000_000_001, 2)
   if hundredths > Measure.waste_flow.most.units { return :unknown(Unknown { reason: :over_limit }) }
   :known(Known { rate: Amount.units(Int(hundredths)), reaches_target: true, counts_effluent })
@@ -146,6 +146,7 @@ proof fn more_wasting_lowers_the_age(
   }
 }
 
+// This lets two flows be compared in the same parts of a hundredth.
 proof fn finer_parts(figures: Figures, target: TargetDays, flow: Int, parts: Int, times: Int) {
   require times > 0
   claim excess_age(figures, target, flow * times, parts * times)
@@ -169,7 +170,6 @@ pub proof fn rate_is_near_the_exact_flow(
     (low, high) = (2 * known.rate.units - 1, 2 * known.rate.units + 1)
     finer_parts(figures, target, 0, 1, parts)
     more_wasting_lowers_the_age(figures, target, 0, flow, parts)
-    prove known.reaches_target
     finer_parts(figures, target, flow, parts, 2)
     finer_parts(figures, target, low, 2, parts)
     finer_parts(figures, target, high, 2, parts)
@@ -190,7 +190,6 @@ pub proof fn sheet_bears_out_the_advice(figures: Figures, target: TargetDays, pu
   if Advice.of(figures, target) is :known(known) {
     more_wasting_lowers_the_age(figures, target, 2 * pumped.units, 2 * known.rate.units - 1, 2)
     more_wasting_lowers_the_age(figures, target, 2 * known.rate.units + 1, 2 * pumped.units, 2)
-    more_wasting_lowers_the_age(figures, target, 0, pumped.units, 1)
     finer_parts(figures, target, pumped.units, 1, 2)
     excess = excess_age(figures, target, pumped.units, 1)
     prove if pumped < known.rate { excess > 0 }
