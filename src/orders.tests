@@ -115,13 +115,14 @@ test "however the clock jumps, an order that has been replaced is never shown ag
   })
 }
 
-// Each of the first order's statements takes a second, and the shift changes during each in turn.
+// Each of the first order's statements takes 250 ms, and the shift changes during each in turn.
 test "an order that's held up at the end of a shift doesn't replace the next shift's" {
-  head_start = each(0..6) * 1s + 500ms
+  set_time_limit(2m)
+  head_start = each(0..24) * 250ms + 125ms
   with_server(() => {
     (sue, sam) = (hire("sue", "supervisor"), hire("sam", "supervisor"))
     move_clock(moment("2027-03-01T12:00:00Z") - head_start - Clock.now())
-    set_peer("sql", :slow(1s))
+    set_peer("sql", :slow(250ms))
     replies = tasks.map_index(2, i => {
       if i == 0 { return order_rate(sue, 100) }
       wait(head_start + 1ms)
