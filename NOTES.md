@@ -1,12 +1,12 @@
 # Notes
 
 ## Open questions about the spec
-- **Should a week have an age if no day in it shows solids leaving, but one day is missing a reading?** The ticket makes a week `no_solids_left` when all seven days are. With six such days and one that wasn't read, its age follows from the means, and one day's waste flow with another's waste solids can give a number. The advice doesn't use that age. The alternative is to call it `no_solids_left` too.
+- **Should a batch run on past a shift change?** The ticket says that an order runs for its `hours`, which can be 12. SPEC.md says that no order is in force after the next shift change (rule 3), and the ticket doesn't mention that. So the shift change wins: with one at 14:00, an order at 13:00 for 2 hours is accepted and shows `hours` of 2, but expires at 14:00, and the next supervisor has to order the rest. The alternatives are to refuse such an order, or to change SPEC.md and let it run on.
 
 ## Rules that must always hold
 1. The sludge volume index is one settled volume over one solids reading, rounded to the nearest whole number, and a half always goes up. If the solids are zero, it's refused.
-2. On a day when no solids left the system, that day's own sludge age is unknown, and never a number. So is a week's, if that's true of all its seven days.
-3. A wasting order is in force from its issue until the next scheduled shift change, unless a newer one replaces it, and never after. No two are in force at once.
+2. On a day when no solids left the system, that day's own sludge age is unknown, and never a number. So is a week's, if that's true of all its seven days. Otherwise a week's age follows from its means, even if six days are `no_solids_left` and the seventh wasn't read.
+3. A wasting order is in force from its issue until the next scheduled shift change, unless its `hours` run out first or a newer one replaces it, and never after. No two are in force at once.
 4. Every reading falls in exactly one shift, even on the nights when the clocks change.
 5. A reading, an order or a target that was accepted is never altered or lost, and is on exactly one month's sheet. An order or a target is never backdated.
 6. Only people who are signed in see or record anything, and an operator can't issue an order or set a target.
@@ -16,6 +16,8 @@
 10. A suggested rate that reaches the target is within half a hundredth of the flow that gives exactly the target age on the figures shown with it.
 11. Advice and targets never issue, change, extend or block an order.
 12. Nothing filed under a later day changes a day's week or target, or an earlier month's sheet.
+13. An order with `hours` is never in force once they have passed, even after a retry or a restart.
+14. When an order's hours run out, the order that it replaced doesn't come back.
 
 ## Other rules
 - A day is a calendar day in the plant's time zone, so a night shift's readings can be on two days' sheets.
@@ -36,6 +38,7 @@
 - A day's target is the last saved of those that are filed on or before it, whatever their times say. A target never expires.
 - Advice that lacks several readings names the first of the mixed liquor solids, the aeration volume, the waste solids and the influent flow.
 - The suggested rate is rounded before it's compared with the limit for a waste flow. A rate that rounds to 0 still reaches the target, unless the effluent alone takes the age below it.
+- An order's `hours` are elapsed time from its issue, even on the nights when the clocks change. They're shown as they were ordered, even if the order ends sooner. A null is refused, so that a batch's rate can't run for the whole shift by mistake.
 - An order keeps the target and the suggested rate that stood at its issue. That includes a suggested rate of 0 that doesn't reach the target.
 - Indexes, ages, weeks and advice follow late entries and voidings, so a supervisor or a manager can still change a month's sheet once it's closed to operators. Each reading on it shows when it was entered.
 - The moment of a shift change belongs to the shift that starts. If the clocks skip a shift's start, it starts at the jump, and if they repeat it, the first time.
