@@ -115,24 +115,52 @@ test "however the clock jumps, an order that has been replaced is never shown ag
   })
 }
 
-// Each of the first order's statements takes 250 ms, and the shift changes during each in turn.
-test "an order that's held up at the end of a shift doesn't replace the next shift's" {
-  set_time_limit(2m)
-  head_start = each(0..24) * 250ms + 125ms
+// Each of a first order's statements takes `delay`, and the shift changes halfway through one of
+// them, as a second order is sent. Returns how long after the change each got its reply.
+fn hold_up_order(delay: Duration, statement: Int) -> List<Duration> {
+  (change, head_start) = (moment("2027-03-01T12:00:00Z"), statement * delay + delay / 2)
+  var answered = List<Duration>()
   with_server(() => {
     (sue, sam) = (hire("sue", "supervisor"), hire("sam", "supervisor"))
-    move_clock(moment("2027-03-01T12:00:00Z") - head_start - Clock.now())
-    set_peer("sql", :slow(250ms))
-    replies = tasks.map_index(2, i => {
-      if i == 0 { return order_rate(sue, 100) }
-      wait(head_start + 1ms)
-      set_peer("sql", :ok)
-      order_rate(sam, 120)
+    move_clock(change - head_start - Clock.now())
+    set_peer("sql", :slow(delay))
+    answered = tasks.map_index(2, i => {
+      if i == 0 {
+        expect order_rate(sue, 100).status() == 201
+      } else {
+        wait(head_start + 1ms)
+        set_peer("sql", :ok)
+        expect order_rate(sam, 120).status() == 201
+      }
+
+      Clock.now() - change
     })
 
-    expect replies.all(reply => reply.status() == 201)
     expect current(sam).json_at("in_force") != "null"
   })
+
+  answered
+}
+
+// This fails if orders don't take turns. It can't go on to the last statement, because a request
+// is stopped after 30 s.
+test "an order that's held up while the next shift's is issued doesn't replace it" {
+  set_time_limit(2m)
+  answered = hold_up_order(1s, each(0..24))
+
+  // The second has to be saved while the first is still held, or the test catches nothing.
+  expect answered[1] < 500ms < answered[0]
+}
+
+// With this shorter delay, the two orders run side by side.
+test "an order that's held up at the end of a shift doesn't replace the next shift's" {
+  set_time_limit(2m)
+  last = 31
+  statement = each(0..=last)
+  answered = hold_up_order(250ms, statement)
+
+  // If an order comes to send more statements, raise `last`, so that its commit is still reached.
+  if statement == last { expect answered[0] < 0s }
 }
 
 // This is quicker than issuing them.
