@@ -105,5 +105,14 @@ pub Migrations is db.Schema {
           add column suggested_rate numeric(11, 2) check (suggested_rate between 0 and 100000000)
         """,
     ),
+    db.step(
+      "add_hours_to_orders",
+      """
+        alter table wasting_order
+          add column hours numeric(4, 2) check (hours between 0.25 and 12),
+          add constraint order_ends_within_its_hours
+            check (expires_at - issued_at <= hours * 3600 * interval '1 second')
+        """,
+    ),
   ]
 }

@@ -69,7 +69,8 @@ claim before readings.save(_, _, entry) {
     <= entry.recorded_at.micros() + 300_000_000
 }
 
-// Whatever route saves an order, it expires at the end of the shift in which it's issued.
+// Whatever route saves an order, it expires at the end of the shift in which it's issued, or when
+// its hours have passed, if that's sooner.
 claim never uses access.orders_by except [orders.save]
 
 claim before orders.save(_, _, entry) {
@@ -77,7 +78,12 @@ claim before orders.save(_, _, entry) {
     entry.day == schedule.day_at(entry.issued_at)
       and entry.shift == schedule.shift_at(entry.issued_at)
       and entry.issued_at < entry.expires_at
-      and entry.expires_at == entry.shift.ends_at
+      and entry.expires_at.micros()
+        == if entry.hours is some(hours) {
+          min(entry.issued_at.micros() + hours.units * 36_000_000, entry.shift.ends_at.micros())
+        } else {
+          entry.shift.ends_at.micros()
+        }
   }
 }
 

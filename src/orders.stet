@@ -1,4 +1,5 @@
-// Wasting orders, which tell the crew what rate to pump until the shift changes.
+// Wasting orders, which tell the crew what rate to pump until the shift changes, or for some hours
+// before then.
 import error
 import json { Json }
 import sql { Row }
@@ -21,12 +22,16 @@ pub fn add_routes(edit router: http.Router<Text>) {
   router.query("GET /wasting-orders/current", show_current)
 }
 
+type Hundredths = Decimal(2)
+pub type Hours = Hundredths where 0.25 <= it <= 12
+
 // The rate is in m3/d, as the waste flow is. If a new schedule has cut the order short,
 // `first_expires_at` is the expiry that it was issued with. The target and the suggested rate are
 // as they stood at its issue.
 pub data Order is Json, Row {
   id: Id<Orders>,
   rate: Value,
+  hours: Hours? = none,
   issued_by: Text,
   issued_at: Moment,
   expires_at: Moment,
@@ -41,7 +46,7 @@ pub data Order is Json, Row {
 // An order's expiry is the earliest that any schedule has given it.
 fn all_orders() -> sql.Rows<Order> {
   """
-    select wasting_order.id, rate, issuer.name as issued_by, issued_at,
+    select wasting_order.id, rate, hours, issuer.name as issued_by, issued_at,
       coalesce(early.at, expires_at) as expires_at,
       case when early.at is not null then expires_at end as first_expires_at,
       day, shift, shift_date, target_days, suggested_rate
@@ -57,7 +62,17 @@ pub fn of_day(edit tx: Tx, day: Date) -> List<Order> {
   tx.all<Order>("select * from {all_orders()} found where day = {day} order by id")
 }
 
-data NewOrder is Json { rate: Value }
+// A null is refused, since taking it for none would run a batch's rate for the rest of the shift.
+data NewOrder { rate: Value, hours: Hours? = none }
+NewOrder is Json { null_is_none = false }
+
+// A hundredth of an hour is 36 seconds.
+pub fn duration_of(hours: Hours) -> Duration { hours.units * 36s }
+
+// No order outlasts its shift, whatever its hours.
+fn expiry(issued_at: Moment, hours: Hours?, shift: Shift) -> Moment {
+  min(issued_at + duration_of(hours else return shift.ends_at), shift.ends_at)
+}
 
 // This is far more than anyone needs. It bounds the size of a month's sheet, and it's for each
 // supervisor, so that one can't shut out the rest.
@@ -74,7 +89,10 @@ fn check_room(edit tx: Tx, supervisor: Supervisor, day: Date) {
 
 fn issue(supervisor: Supervisor, edit tx: Tx, new: NewOrder) -> Created<Order> {
   claim before save(_, _, entry) {
-    entry.rate == new.rate and last Clock.now() returned now and entry.issued_at == now
+    entry.rate == new.rate
+      and entry.hours == new.hours
+      and last Clock.now() returned now
+      and entry.issued_at == now
   }
 
   // The advice is noted on the order, whatever it says.
@@ -95,8 +113,9 @@ fn issue(supervisor: Supervisor, edit tx: Tx, new: NewOrder) -> Created<Order> {
   report = advice.of_day(edit tx, day)
   entry = Entry {
     rate: new.rate,
+    hours: new.hours,
     issued_at: now,
-    expires_at: shift.ends_at,
+    expires_at: expiry(now, new.hours, shift),
     day,
     shift,
     target_days: report.target_days,
@@ -109,6 +128,7 @@ fn issue(supervisor: Supervisor, edit tx: Tx, new: NewOrder) -> Created<Order> {
 
 pub data Entry {
   rate: Value,
+  hours: Hours?,
   issued_at: Moment,
   expires_at: Moment,
   day: Date,
@@ -121,10 +141,12 @@ pub data Entry {
 fn save(edit tx: Tx, supervisor: Supervisor, entry: Entry) -> Int {
   row.required(tx.execute_one<Int>("""
     insert into {access.orders_by(supervisor)}
-      (rate, issuer_id, issued_at, expires_at, day, shift, shift_date, target_days, suggested_rate)
+      (rate, hours, issuer_id, issued_at, expires_at, day, shift, shift_date, target_days,
+        suggested_rate)
     values
-      ({entry.rate}, {supervisor.caller.id}, {entry.issued_at}, {entry.expires_at}, {entry.day},
-        {entry.shift.name}, {entry.shift.date}, {entry.target_days}, {entry.suggested_rate})
+      ({entry.rate}, {entry.hours}, {supervisor.caller.id}, {entry.issued_at}, {entry.expires_at},
+        {entry.day}, {entry.shift.name}, {entry.shift.date}, {entry.target_days},
+        {entry.suggested_rate})
     returning id
     """))
 }

@@ -5,8 +5,8 @@ import zone
 import server/scenarios { Reply, TestClient, kill, move_clock, set_peer, start, wait }
 import ./plant_model { moment }
 import ./scene {
-  account_path, after_weekday_wasting, breaks_rule, enter, hire, manager, order_rate, run_sql,
-  set_target, void_reading, with_server,
+  account_path, after_weekday_wasting, breaks_rule, enter, hire, manager, order_batch, order_rate,
+  run_sql, set_clock, set_target, void_reading, with_server,
 }
 
 with scenarios, keys.Keys, keys.KeyChecks = scene.database_keys()
@@ -394,4 +394,197 @@ test "an order is in force at the moment of its issue, and not at the moment of 
 test "a new schedule can shorten an order, but can't extend it" {
   expect not is_in_force(12h, "day=06:00,late=12:00")
   expect not is_in_force(14h, "day=06:00,late=18:00")
+}
+
+// Starts at 10:00 on Monday 2027-01-18, in a shift that ends at 14:00. The scene is given an
+// operator and a supervisor.
+fn on_monday(scene: fn(TestClient, TestClient)) {
+  with_server(() => {
+    set_clock("2027-01-18T09:59:00")
+    (oli, sue) = (hire("oli", "operator"), hire("sue", "supervisor"))
+    set_clock("2027-01-18T10:00:00")
+    scene(oli, sue)
+  })
+}
+
+// A request takes a moment to arrive, so this also expects the order to last exactly `length`.
+fn expect_expiry(order: Reply, to_the_second: Str, length: Duration) {
+  expect order.status() == 201 and order.text_at("expires_at").starts_with(to_the_second)
+  expect moment(order.text_at("expires_at")) - moment(order.text_at("issued_at")) == length
+}
+
+fn move_to_expiry(order: Reply) {
+  move_clock(moment(order.text_at("expires_at")) - Clock.now())
+}
+
+fn has_expired(by: TestClient, order: Reply) -> Bool {
+  shown = current(by)
+  shown.json_at("in_force") == "null" and shown.json_at("expired") == order.body
+}
+
+test "an order with hours is in force until they have passed" {
+  on_monday((oli, sue) => {
+    batch = order_batch(sue, "1200", "2")
+    expect_expiry(batch, "2027-01-18T18:00:00", 2h)
+    expect batch.json_at("rate") == "1200.00" and batch.json_at("hours") == "2.00"
+    expect not batch.contains("first_expires_at")
+    set_clock("2027-01-18T11:59:59")
+    expect current(oli).json_at("in_force") == batch.body
+    move_to_expiry(batch)
+    expect has_expired(oli, batch)
+    expect oli.get("/days/2027-01-18").json_at("wasting_orders") == "[{batch.body}]"
+  })
+}
+
+test "hours are from 0.25 to 12, in hundredths, and a refused order replaces nothing" {
+  on_monday((oli, sue) => {
+    expect_expiry(order_batch(sue, "1200", "0.25"), "2027-01-18T16:15:00", 15m)
+    set_clock("2027-01-18T10:00:00")
+    batch = order_batch(sue, "1200", "1.33")
+    expect_expiry(batch, "2027-01-18T17:19:48", 1h + 19m + 48s)
+    for hours in [
+      "0",
+      "-1",
+      "0.24",
+      "1.333",
+      "12.01",
+      "1e30",
+      "null",
+      "true",
+      `"13"`,
+      `""`,
+      "[2]",
+    ] {
+      refused = order_batch(sue, "1200", hours)
+      expect refused.status() == 400 and refused.text_at("field") == "hours"
+    }
+
+    expect order_batch(oli, "100", "1").status() == 403
+    expect current(oli).json_at("in_force") == batch.body
+  })
+}
+
+test "when a batch is done, the order that it replaced doesn't come back" {
+  on_monday((oli, sue) => {
+    first = order_rate(sue, 100)
+    expect first.status() == 201 and not first.contains("hours")
+    set_clock("2027-01-18T10:30:00")
+    batch = order_batch(sue, "1200", "1")
+    expect_expiry(batch, "2027-01-18T17:30:00", 1h)
+    expect current(oli).json_at("in_force") == batch.body
+    move_to_expiry(batch)
+    expect has_expired(oli, batch)
+    start([])
+    expect has_expired(oli, batch)
+    expect oli.get("/days/2027-01-18").json_at("wasting_orders") == "[{first.body},{batch.body}]"
+  })
+}
+
+test "a newer order replaces a batch at once, and outlasts its hours" {
+  on_monday((oli, sue) => {
+    expect order_batch(sue, "1200", "1").status() == 201
+    set_clock("2027-01-18T10:30:00")
+    newer = order_rate(sue, 100)
+    expect current(oli).json_at("in_force") == newer.body
+    set_clock("2027-01-18T11:30:00")
+    expect current(oli).json_at("in_force") == newer.body
+  })
+}
+
+test "neither a restart nor a retry starts an order's hours again" {
+  on_monday((oli, sue) => {
+    tablet = sue.with_header("idempotency-key", "k")
+    batch = order_batch(tablet, "1200", "1")
+    expect_expiry(batch, "2027-01-18T17:00:00", 1h)
+    set_clock("2027-01-18T10:30:00")
+    kill()
+    start([])
+    expect order_batch(tablet, "1200", "1").body == batch.body
+    set_clock("2027-01-18T10:59:59")
+    expect current(oli).json_at("in_force") == batch.body
+    move_to_expiry(batch)
+    expect has_expired(oli, batch)
+
+    set_clock("2027-01-18T11:30:00")
+    retry = order_batch(tablet, "1200", "1")
+    expect retry.status() == 201 and retry.body == batch.body
+    expect has_expired(oli, batch)
+    expect oli.get("/days/2027-01-18").int_at("wasting_orders.size") == 1
+  })
+}
+
+test "hours are elapsed time on the nights when the clocks change" {
+  (issued_at, expires_at) = each(
+    ("2027-03-14T01:00:00", "2027-03-14T09:00:00"),
+    ("2027-11-07T00:00:00", "2027-11-07T08:00:00"),
+  )
+  with_server(() => {
+    set_clock(issued_at)
+    meg = manager()
+    set_clock(issued_at)
+    expect_expiry(order_batch(meg, "1200", "2"), expires_at, 2h)
+  })
+}
+
+test "a batch runs on into the next month, and is only on the sheet of its issue" {
+  with_server(() => {
+    set_clock("2027-01-31T22:59:00")
+    meg = manager()
+    set_clock("2027-01-31T23:00:00")
+    batch = order_batch(meg, "1200", "3")
+    expect_expiry(batch, "2027-02-01T08:00:00", 3h)
+    set_clock("2027-02-01T01:00:00")
+    expect current(meg).json_at("in_force") == batch.body
+    move_to_expiry(batch)
+    expect has_expired(meg, batch)
+    expect meg.get("/sheets/2027-01").body.count("wasting_order") == 1
+    expect meg.get("/sheets/2027-02").body.count("wasting_order") == 0
+  })
+}
+
+test "the advice and a batch's suggested rate are for a whole day" {
+  on_monday((oli, sue) => {
+    for (measure, value) in [
+      ("mixed_liquor_solids", "2500"),
+      ("aeration_volume", "4000"),
+      ("waste_solids", "8000"),
+      ("effluent_solids", "10"),
+      ("influent_flow", "10000"),
+    ] {
+      expect enter(oli, measure, value, "2027-01-18T08:00").status() == 201
+    }
+
+    _ = set_target(sue, "10")
+    batch = order_batch(sue, "1351.68", "2")
+    expect batch.json_at("rate") == "1351.68"
+    expect batch.json_at("target_days") == "10.0" and batch.json_at("suggested_rate") == "112.64"
+    expect oli.get("/wasting-advice").json_at("advice.rate") == "112.64"
+  })
+}
+
+test "an order ends at the shift change, even if it has hours left" {
+  hours = each("4.00", "4.01", "12.00")
+  on_monday((oli, sue) => {
+    batch = order_batch(sue, "1200", hours)
+    expect batch.status() == 201 and batch.json_at("hours") == hours
+    expect batch.text_at("expires_at") == "2027-01-18T20:00:00.000Z"
+    expect not batch.contains("first_expires_at")
+    set_clock("2027-01-18T13:59:59")
+    expect current(oli).json_at("in_force") == batch.body
+    set_clock("2027-01-18T14:00:00")
+    expect has_expired(oli, batch)
+  })
+}
+
+test "the database refuses an order that outlasts its hours" {
+  with_server(() => {
+    expect breaks_rule(
+      """
+        insert into wasting_order (rate, hours, issuer_id, issued_at, expires_at, day, shift, shift_date)
+        select 1, 1.33, id, '2027-03-01T08:00Z', '2027-03-01T09:19:48.000001Z', '2027-03-01', 'night', '2027-02-28'
+        from st_member
+        """,
+      "order_ends_within_its_hours",
+    )
+  })
 }

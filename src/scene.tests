@@ -127,6 +127,10 @@ pub fn order_rate(by: TestClient, rate: Int) -> Reply {
   by.post("/wasting-orders", json.object().put("rate", rate).finish())
 }
 
+pub fn order_batch(by: TestClient, rate: Str, hours: Str) -> Reply {
+  by.post("/wasting-orders", "\{\"rate\":{rate},\"hours\":{hours}\}")
+}
+
 pub fn set_target(by: TestClient, days: Str) -> Reply {
   by.post("/target-age", "\{\"days\":{days}\}")
 }
@@ -139,6 +143,9 @@ pub fn run_sql(statement: sql.Sql) {
 }
 
 pub fn breaks_rule(statement: sql.Sql, rule: Str) -> Bool {
-  run_sql(statement) catch e { return e.reason.contains(rule) }
+  run_sql(statement) catch e {
+    return if e.cause is :constraint(name) { name == rule } else { e.reason.contains(rule) }
+  }
+
   false
 }
