@@ -118,6 +118,13 @@ fn order_line(order: Order) -> Line {
     note.add(" A new schedule brought that forward from {local_time(first)}.")
   }
 
+  if order.hours is some(hours) {
+    note.add(" It was ordered for {hours} hours.")
+    if order.expires_at < order.issued_at + orders.duration_of(hours) {
+      note.add(" The shift changes before they're up.")
+    }
+  }
+
   if order.target_days is some(days) { note.add(" The target was {days} d.") }
   if order.suggested_rate is some(rate) { note.add(" The suggested rate was {rate} m3/d.") }
 

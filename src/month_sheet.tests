@@ -1,11 +1,11 @@
 import json
 import keys
-import server/scenarios { Reply, TestClient, anonymous, move_clock }
+import server/scenarios { Reply, TestClient, anonymous, move_clock, start }
 import ./measures { Measure, Value }
 import ./plant_model { moment }
 import ./scene {
-  enter, enter_settled, enter_usual_day, hire, manager, order_rate, try_add_account, signed_in,
-  set_clock, set_target, void_reading, with_server,
+  enter, enter_settled, enter_usual_day, hire, manager, order_batch, order_rate, try_add_account,
+  signed_in, set_clock, set_target, void_reading, with_server,
 }
 
 with scenarios, keys.Keys, keys.KeyChecks = scene.database_keys()
@@ -143,6 +143,35 @@ test "this month's sheet has the orders and the voided readings, and stops at to
     expect voided.note.ends_with(": a \"typo\",\nsorry")
     ages = lines_of(meg, "2027-03", "sludge_age")
     expect ages.size == 1 and ages[0].note.ends_with("The day isn't over.")
+  })
+}
+
+test "an order's note gives its hours, and says if the shift changes before they're up" {
+  with_server(() => {
+    set_clock("2027-01-18T09:59:00")
+    meg = manager()
+    set_clock("2027-01-18T10:00:00")
+    _ = order_batch(meg, "1200", "2")
+    _ = order_batch(meg, "1200", "4.5")
+    _ = order_rate(meg, 100)
+    _ = order_batch(meg, "1200", "3")
+    start(["SHIFTS=day=06:00,evening=11:00"])
+
+    lines = lines_of(meg, "2027-01", "wasting_order")
+    expect lines[0].value == "1200.00" and lines[0].unit == "m3/d" and lines[0].minutes is none
+    expect lines[0].note
+      == "It runs until 2027-01-18T12:00:00-06:00, or the next order. It was ordered for 2.00 hours."
+    expect lines[1].note
+      == "It runs until 2027-01-18T14:00:00-06:00, or the next order. It was ordered for 4.50 hours."
+        + " The shift changes before they're up."
+    expect lines[2].note == "It runs until 2027-01-18T14:00:00-06:00, or the next order."
+    expect lines[3].note.starts_with(
+      "It runs until 2027-01-18T11:00:00-06:00, or the next order. A new schedule brought that "
+        + "forward from 2027-01-18T13:00:"
+    )
+    expect lines[3].note.ends_with(
+      ". It was ordered for 3.00 hours. The shift changes before they're up."
+    )
   })
 }
 
