@@ -5,7 +5,9 @@ import keys
 import time { Date }
 import server/scenarios { Reply, TestClient, kill, start, wait }
 import ./plant_model { Filing, Place, Plant, Rota, last_quarter_hour, moment }
-import ./scene { hire, is_too_late, manager, order_rate, set_target, signed_in, with_server }
+import ./scene {
+  hire, is_too_late, manager, order_batch, order_rate, set_target, signed_in, with_server,
+}
 
 with scenarios, keys.Keys, keys.KeyChecks = scene.database_keys()
 
@@ -23,10 +25,13 @@ fn Who.client(self) -> TestClient {
   if self == :operator { signed_in("oli") } else { manager() }
 }
 
+type BatchQuarters = Int where 1 <= it <= 48
+
 type Action =
   | record(Who, Sample)
   | void_last(Who)
   | order
+  | order_batch(BatchQuarters)
   | set_target
   | let_pass(Quarters)
   | skip_to_end_of_march_7
@@ -68,7 +73,10 @@ fn Sample.taken_at(self) -> Moment {
   from + @quarters * 15m - if @is_just_before { 1us } else { 0s }
 }
 
-// Expects the reply to say that it was filed as the model has it. A sheet shows whole seconds.
+// A sheet shows whole seconds.
+fn whole_seconds(at: Moment) -> Moment { Moment.from_seconds(at.seconds()) }
+
+// Expects the reply to say that it was filed as the model has it.
 fn Model.add(edit self, reply: Reply, at: Moment, kind: Text, expires_at: Moment? = none) {
   filing = @plant.filing(at)
   expect reply.status() == 201 and reply.text_at("day") == "{filing.day}"
@@ -78,10 +86,10 @@ fn Model.add(edit self, reply: Reply, at: Moment, kind: Text, expires_at: Moment
   @entries.push(Entry {
     month,
     filing,
-    at: Moment.from_seconds(at.seconds()),
+    at: whole_seconds(at),
     kind,
     value: if kind == "target_sludge_age" { "{@entries.size}.5" } else { "{@entries.size}.00" },
-    expires_at,
+    expires_at: expires_at.map(whole_seconds),
   })
 }
 
@@ -117,14 +125,20 @@ fn Model.void_last(edit self, who: Who) {
   }
 }
 
-fn Model.order(edit self) {
+fn Model.order(edit self, quarters: BatchQuarters? = none) {
   before = Clock.now()
-  reply = order_rate(manager(), @entries.size)
+  reply = match quarters {
+    some(n) => order_batch(manager(), "{@entries.size}", "{F64(n) / 4}")
+    none => order_rate(manager(), @entries.size)
+  }
+
   issued_at = moment(reply.text_at("issued_at"))
   expect before <= issued_at <= Clock.now()
-  expect moment(reply.text_at("expires_at")) == @plant.next_change(issued_at)
-  @last_order = (reply.int_at("id"), @plant.next_change(issued_at))
-  @add(reply, issued_at, "wasting_order", @plant.next_change(issued_at))
+  var ends_at = @plant.next_change(issued_at)
+  if quarters is some(n) and issued_at + n * 15m < ends_at { ends_at = issued_at + n * 15m }
+  expect moment(reply.text_at("expires_at")) == ends_at
+  @last_order = (reply.int_at("id"), ends_at)
+  @add(reply, issued_at, "wasting_order", ends_at)
 }
 
 fn Model.set_target(edit self) {
@@ -144,7 +158,7 @@ fn Model.restart(edit self, plant: Plant) {
       @entries.find_last_where(entry => entry.kind == "wasting_order") else panic("it was added")
     expires_at = min(ends_at, plant.next_change(@entries[place].at))
     @last_order = (id, expires_at)
-    @entries[place].expires_at = expires_at
+    @entries[place].expires_at = whole_seconds(expires_at)
   }
 }
 
@@ -226,6 +240,7 @@ fn play(actions: [Action]) {
         :record(who, sample) => model.record(who, sample.taken_at())
         :void_last(who) => model.void_last(who)
         :order => model.order()
+        :order_batch(quarters) => model.order(quarters)
         :set_target => model.set_target()
         :let_pass(quarters) => skip_to(Clock.now() + quarters * 15m)
         :skip_to_end_of_march_7 => skip_to(moment("2027-03-08T05:45:00Z"))
@@ -328,11 +343,30 @@ test "an order that's cut short twice ends at the earlier time" {
   ])
 }
 
+// The shifts that are tried end an hour before the usual one, and 18 hours after it.
+test "a new schedule can cut a batch short, but never gives it more than it had" {
+  play([
+    :order,
+    :order_batch(each(4, 10, 16)),
+    :restart(Plant { rota: each(Rota.two_shifts, Rota.from_midnight) }),
+    :let_pass(4),
+    :let_pass(4),
+    :restart(Plant {}),
+    :let_pass(2),
+    :let_pass(2),
+  ])
+}
+
+test "a batch runs for all of 12 hours in a shift that's long enough" {
+  play([:restart(Plant { rota: :from_midnight }), :order_batch(48), :let_pass(47), :let_pass(1)])
+}
+
 test "whatever fails, what's accepted is kept, and a retry doesn't add it twice" {
   set_time_limit(5m)
   (path, body, listed) = each(
     ("/readings", `{"measure":"waste_flow","value":150}`, "readings"),
     ("/wasting-orders", `{"rate":120}`, "wasting_orders"),
+    ("/wasting-orders", `{"rate":1200,"hours":2}`, "wasting_orders"),
   )
   with_server(() => {
     meg = manager()

@@ -86,7 +86,7 @@ test "a correction replaces a mistaken order, even if the clock was set back bet
 
 // A clock may be wrong by enough to cross a shift change, but these all stay within one day.
 type ClockError = Int where -20 <= it <= 40  // This is in steps of six minutes.
-data Turn { clock_error: ClockError, issues_order: Bool }
+data Turn { clock_error: ClockError, issues_order: Bool, hours: Hours? }
 type Turns = List<Turn> where it.size <= 8
 
 test "however the clock jumps, an order that has been replaced is never shown again" (
@@ -99,7 +99,13 @@ test "however the clock jumps, an order that has been replaced is never shown ag
     for turn in turns {
       move_clock((turn.clock_error - clock_error) * 6m)
       clock_error = turn.clock_error
-      if turn.issues_order { issued.push(order_rate(meg, issued.size)) }
+      if turn.issues_order {
+        issued.push(match turn.hours {
+          some(hours) => order_batch(meg, "{issued.size}", "{hours}")
+          none => order_rate(meg, issued.size)
+        })
+      }
+
       last = issued.last() else continue
 
       (shown, now) = (current(meg), Clock.now())
