@@ -186,6 +186,17 @@ fn Current.at(now: Moment, latest: Order?, schedule: Schedule) -> Current {
         }
   }
 
+  // Under any schedule, the crew is never told to pump a batch for longer than was ordered, or
+  // after the shift that it was issued in. A new schedule can only have stored an earlier expiry.
+  claim if result.in_force is not none and latest is some(order) and order.hours is some(hours) {
+    every issued_in: Shift {
+      if order.expires_at <= expiry(order.issued_at, hours, issued_in) {
+        100 * (now.micros() - order.issued_at.micros()) < hours.units * 1h.micros()
+          and now < issued_in.ends_at
+      }
+    }
+  }
+
   claim result.shift == schedule.shift_at(now)
 
   shift = schedule.shift_at(now)
