@@ -84,15 +84,16 @@ def hire(name, role, manager):
 def fill_quarter(orders_a_day, targets_a_day):
     """Gives each day 1,000 settled volumes and 1,000 solids readings, the most pairs possible. The last
     has as many again, as if ten more people had each used their share of a full day. Each day
-    of December gets its orders and targets too."""
+    of December gets its orders and targets too. The orders have hours that outlast their shift, which
+    makes their notes the longest."""
     run_sql(f"""
         insert into reading (measure, minutes, value, taken_at, day, shift, shift_date, recorder_id, recorded_at)
         select measure, minutes, value, (day + n * interval '40 s') at time zone 'UTC', day, 'day', day, id, now()
         from st_member, generate_series(timestamp '2025-10-01', '2025-12-31', '1 day') day,
           generate_series(0, case when day = '2025-12-31' then 1999 else 999 end) n,
           (values ('settled_volume', 30, 300), ('mixed_liquor_solids', null, 2500)) kind (measure, minutes, value);
-        insert into wasting_order (rate, issuer_id, issued_at, expires_at, day, shift, shift_date)
-        select n, id, (day + interval '8 h') at time zone 'UTC', (day + interval '18 h') at time zone 'UTC', day, 'day', day
+        insert into wasting_order (rate, hours, issuer_id, issued_at, expires_at, day, shift, shift_date)
+        select n, 12, id, (day + interval '8 h') at time zone 'UTC', (day + interval '18 h') at time zone 'UTC', day, 'day', day
         from st_member, generate_series(timestamp '2025-12-01', '2025-12-31', '1 day') day,
           generate_series(1, {orders_a_day}) n;
         insert into target_age (days, setter_id, set_at, day, shift, shift_date)
@@ -159,6 +160,7 @@ try:
     lines = list(csv.DictReader(io.StringIO(timed_get("/sheets/2025-12", token))))
     assert len(lines) == 32 * (2000 + 1000) + 31 * (orders_a_day + targets_a_day + 2)
     assert all(line["value"] == "120" for line in lines if line["entry"] == "sludge_volume_index")
+    assert sum("ordered for 12.00 hours" in line["note"] for line in lines) == 31 * orders_a_day
 
     # The fullest day is closed to an operator, and the manager can still void on it.
     operator = hire("oli", "operator", token)
@@ -181,11 +183,12 @@ try:
     with concurrent.futures.ThreadPoolExecutor(len(tablets)) as crew:
         recording = [crew.submit(keep_recording, tablet, done) for tablet in tablets]
         try:
-            for _ in range(5):
+            for batch in [{}] * 5 + [{"hours": 0.25}, {"hours": 12}]:
                 began = time.monotonic()
-                order = json.loads(call("POST", "/wasting-orders", supervisor, {"rate": 110}))
+                order = json.loads(call("POST", "/wasting-orders", supervisor, {"rate": 110, **batch}))
                 print(f"an order on a full and busy week: {time.monotonic() - began:.1f} s")
                 assert (order["rate"], order["target_days"], order["suggested_rate"]) == (110, 10, 112.64)
+                assert order.get("hours") == batch.get("hours")
         finally:
             done.set()
     for tablet in recording:
