@@ -31,3 +31,33 @@ Each of these was tried. All but the last two follow from README.md or NOTES.md,
 - A stranger, an operator's order, and managers acting on themselves, their equals and those above them.
 - 40 callers at once, mixing readings, orders, targets and downloads. Ten copies of one order under one key, and that key from other people. 1,200 keyed readings through four kills, each saved once.
 - test/full_size.py, where the slowest reply was the 92-day trend, at 4.6 s.
+
+## 2027-01-07, second review, at c977434
+The plant is the same. This review looked where the first didn't, and doesn't repeat its two bugs, which are still open.
+
+### Bug
+**3. A held-up order from the last shift replaces the next shift's order, and stays in force for that whole shift.**
+- Input: one second before a shift change, sue orders `{"rate": 1200}`, and one of her request's first messages to the database is held up for 3 s. One second after the change, sam, the next supervisor, orders `{"rate": 0}` and gets 201.
+- Right answer: sam's 0 is in force. Sue's order is refused, or ends with her shift. README.md says it's tested "that an order which is held up at the end of a shift doesn't replace the next shift's". NOTES.md says that a request counts as done when it arrived, and that the new crew has no order "until their supervisor issues one". It also says that the order saved last wins, but no owner would want that to overrule the next supervisor.
+- What it did: sue got 201 a second after sam, with an `issued_at` in his shift and an `expires_at` eight hours on. `GET /wasting-orders/current` showed her 1,200 in force, which is 400 m3 where he had ordered none. Nothing tells him. This was on the built server, with a proxy in front of Postgres.
+- **The test that's named for this passes while it happens.** In the scene of "an order that's held up while the next shift's is issued doesn't replace it" (src/orders.tests), the held-up order is the one left in force in all 24 cases. The test only asks that some order is in force.
+- It doesn't take a second order. In simulation, with 500 ms a statement, an order sent at 13:59:59 was filed under the evening shift, and was in force until 22:00.
+- It doesn't take a shift change. Sue ordered 12,000 by mistake, and it was held up for 1.5 s. A second later she ordered 120, and got 201. The 12,000 ended up in force, and on the record as the later order, in five tries of five.
+- Targets do the same. A mistaken 1 replaced its correction to 10, in five tries of five. In the scene of "a target that's held up at midnight doesn't replace one that was set after it" (src/targets.tests), it does replace it, in all six cases.
+
+### For the owner to decide
+Each of these was tried on the built server. The ages and rates use the figures of README.md's "From readings to a wasting order", with a target of 10.
+- **Should a day's batches add up?** README.md says to record a batch as its rate × hours / 24. If two shifts each do that for their own batch, the two readings of 56.32 are averaged. The regulator's age is then 18.2 days, where the 112.64 that was wasted gives 10.0.
+- **Should waste solids count on a day when nothing was wasted?** A plant wastes 140 m3/d on weekdays. If the weekend crew records a 0 for the waste solids as well as for the flow, the suggested rate goes from 112.64 to 157.78, and the week's age from 11.1 to 14.9. The same sludge left in both cases.
+- **Should mixed liquor solids of zero count toward the age?** An index refuses them, but one such reading beside a 2,500 took the day's age from 10.0 to 5.0.
+- **Should a late entry go by the schedule that was worked?** A 5-minute settled volume from 12:00 two days earlier was filed under `day`. After a restart with a change at 11:00, the same sample's 30-minute reading was filed under `evening`.
+- **Should a new time zone change the times on a closed month's sheet?** After a restart in America/New_York, a line on May's sheet kept its `day` of 31 May, but its `time` became 00:30 on 1 June.
+- **Should a day have a limit that no number of accounts can pass?** With 6,400 30-minute settled volumes on one day, the day's sheet and the month's got 500 `over_cpu` on some tries. So did a trend over a day of 8,000 readings. It took 23 accounts to enter the 6,400, so no real crew should get there.
+- **Should `GET /healthz` fail without the database?** It gave 200 while `GET /wasting-orders/current` gave 503.
+
+### What was tried, and was right
+- Odd names, passwords and account ids. `MANAGER_` settings with a name that's taken, or a short or missing password. Odd `SHIFTS`, zones, paths and queries.
+- 500 keyed readings through two copies, while one's database connections were cut at random, each saved once. 400 without keys, where none was saved twice and each 201 was kept. An outage of the database, and recovery without a restart.
+- Six callers at once, with readings and orders, and the database 5, 30 and 100 ms away. All were saved. At 100 ms, a 92-day trend ran out of time and said so.
+- Ten years of 150 readings a day, a tenth of them aeration volumes. A day's sheet took under 1 s, a month's up to 5.5 s, and a 92-day trend up to 13 s.
+- A month of full days, all void with the longest reasons, and a quarter of nothing but indexes. An order was saved in 2 s while eight people fetched that trend.
