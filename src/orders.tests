@@ -5,8 +5,8 @@ import zone
 import server/scenarios { Reply, TestClient, kill, move_clock, set_peer, start, wait }
 import ./plant_model { moment }
 import ./scene {
-  account_path, after_weekday_wasting, breaks_rule, enter, hire, manager, order_batch, order_rate,
-  run_sql, set_clock, set_target, void_reading, with_server,
+  account_path, after_weekday_wasting, breaks_rule, enter, hire, manager, on_monday, order_batch,
+  order_rate, run_sql, set_clock, set_target, void_reading, with_server,
 }
 
 with scenarios, keys.Keys, keys.KeyChecks = scene.database_keys()
@@ -402,17 +402,6 @@ test "a new schedule can shorten an order, but can't extend it" {
   expect not is_in_force(14h, "day=06:00,late=18:00")
 }
 
-// Starts at 10:00 on Monday 2027-01-18, in a shift that ends at 14:00. The scene is given an
-// operator and a supervisor.
-fn on_monday(scene: fn(TestClient, TestClient)) {
-  with_server(() => {
-    set_clock("2027-01-18T09:59:00")
-    (oli, sue) = (hire("oli", "operator"), hire("sue", "supervisor"))
-    set_clock("2027-01-18T10:00:00")
-    scene(oli, sue)
-  })
-}
-
 // A request takes a moment to arrive, so this also expects the order to last exactly `length`.
 fn expect_expiry(order: Reply, to_the_second: Str, length: Duration) {
   expect order.status() == 201 and order.text_at("expires_at").starts_with(to_the_second)
@@ -550,16 +539,7 @@ test "a batch runs on into the next month, and is only on the sheet of its issue
 
 test "the advice and a batch's suggested rate are for a whole day" {
   on_monday((oli, sue) => {
-    for (measure, value) in [
-      ("mixed_liquor_solids", "2500"),
-      ("aeration_volume", "4000"),
-      ("waste_solids", "8000"),
-      ("effluent_solids", "10"),
-      ("influent_flow", "10000"),
-    ] {
-      expect enter(oli, measure, value, "2027-01-18T08:00").status() == 201
-    }
-
+    scene.enter_all(oli, scene.usual_readings, "2027-01-18")
     _ = set_target(sue, "10")
     batch = order_batch(sue, "1351.68", "2")
     expect batch.json_at("rate") == "1351.68"

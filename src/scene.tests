@@ -98,6 +98,15 @@ pub const weekday: List<Sample> = [
   ("waste_flow", "140"),
 ]
 
+// With a waste flow of 112.64, these give a sludge age of 10 days.
+pub const usual_readings: List<Sample> = [
+  ("aeration_volume", "4000"),
+  ("mixed_liquor_solids", "2500"),
+  ("waste_solids", "8000"),
+  ("effluent_solids", "10"),
+  ("influent_flow", "10000"),
+]
+
 pub fn enter_all(by: TestClient, samples: [Sample], day: Str) {
   for (measure, value) in samples {
     expect enter(by, measure, value, "{day}T08:00").status() == 201
@@ -113,6 +122,17 @@ pub fn after_weekday_wasting(each_weekday: [Sample] = weekday) -> TestClient {
   for day in 11..=15 { enter_all(sue, each_weekday, "2027-01-{day}") }
   for day in 16..=17 { enter_all(sue, [("waste_flow", "0")], "2027-01-{day}") }
   sue
+}
+
+// Starts at 10:00 on Monday 2027-01-18, in a shift that ends at 14:00. The scene is given an
+// operator and a supervisor.
+pub fn on_monday(scene: fn(TestClient, TestClient)) {
+  with_server(() => {
+    set_clock("2027-01-18T09:59:00")
+    (oli, sue) = (hire("oli", "operator"), hire("sue", "supervisor"))
+    set_clock("2027-01-18T10:00:00")
+    scene(oli, sue)
+  })
 }
 
 pub fn void_reading(by: TestClient, added: Reply, reason: Str = "a typo") -> Reply {

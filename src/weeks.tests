@@ -1,7 +1,8 @@
 import keys
 import server/scenarios
 import ./scene {
-  after_weekday_wasting, enter, enter_all, hire, manager, set_clock, void_reading, with_server,
+  after_weekday_wasting, enter, enter_all, hire, manager, on_monday, set_clock, set_target,
+  usual_readings, void_reading, with_server,
 }
 
 with scenarios, keys.Keys, keys.KeyChecks = scene.database_keys()
@@ -40,6 +41,59 @@ test "a day that's read twice counts once in its week, which follows late entrie
     expect sunday.json_at("week.sludge_age.days") == "11.4"
     _ = void_reading(sue, second)
     expect sue.get("/days/2027-01-17").json_at("week.sludge_age.days") == "11.1"
+  })
+}
+
+test "a weekend's waste solids of zero change neither the week's age nor the advice" {
+  with_server(() => {
+    set_clock("2027-01-17T10:00:00")
+    sue = hire("sue", "supervisor")
+    for day in 11..=15 {
+      enter_all(sue, usual_readings, "2027-01-{day}")
+      enter_all(sue, [("waste_flow", "140")], "2027-01-{day}")
+    }
+
+    for day in 16..=17 {
+      enter_all(sue, [("waste_flow", "0"), ("waste_solids", "0")], "2027-01-{day}")
+    }
+
+    _ = set_target(sue, "10")
+    shown = sue.get("/wasting-advice")
+    expect shown.json_at("week.figures.waste_solids") == "8000.00"
+    expect shown.int_at("week.days_read.waste_solids") == 5
+    expect shown.json_at("week.figures.waste_flow") == "100.00"
+    expect shown.int_at("week.days_read.waste_flow") == 7
+    expect shown.json_at("week.sludge_age.days") == "11.1"
+    expect shown.json_at("advice.rate") == "112.64"
+
+    saturday = sue.get("/days/2027-01-16")
+    expect saturday.json_at("figures.waste_solids") == "0.00"
+    expect saturday.text_at("sludge_age.reason") == "no_solids_left"
+  })
+}
+
+test "solids of zero stay on the sheet and refuse an index, but only count if there are no others" {
+  on_monday((oli, sue) => {
+    added = usual_readings.map(((measure, value)) => enter(oli, measure, value, "2027-01-18T08:00"))
+    enter_all(oli, [("waste_flow", "112.64")], "2027-01-18")
+    _ = set_target(sue, "10")
+    _ = enter(oli, "mixed_liquor_solids", "0", "2027-01-18T09:00")
+    _ = enter(oli, "waste_solids", "0", "2027-01-18T09:00")
+    _ = scene.enter_settled(oli, 30, 300, "2027-01-18T09:00")
+    sheet = oli.get("/days/2027-01-18")
+    expect sheet.json_at("figures.mixed_liquor_solids") == "2500.00"
+    expect sheet.json_at("figures.waste_solids") == "8000.00"
+    expect sheet.json_at("sludge_age.days") == "10.0"
+    expect sheet.text_at("volume_indexes.0.refused") == "zero_solids"
+    expect sheet.int_at("readings.size") == 9
+    expect manager().get("/sheets/2027-01").body.count(",0.00,mg/L,") == 2
+
+    expect void_reading(oli, added[1]).json_at("value") == "2500.00"
+    expect oli.get("/days/2027-01-18").json_at("figures.mixed_liquor_solids") == "0.00"
+    shown = oli.get("/wasting-advice")
+    expect shown.json_at("week.figures.mixed_liquor_solids") == "0.00"
+    expect shown.int_at("week.days_read.mixed_liquor_solids") == 1
+    expect shown.text_at("advice.reason") == "no_solids_held"
   })
 }
 
