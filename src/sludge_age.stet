@@ -109,6 +109,22 @@ proof fn total_is_between(of_day: [Reading], measure: Measure, low: Value, high:
   }
 }
 
+// Wherever it falls among the day's readings, a zero leaves the mixed liquor solids and the waste
+// solids as they'd be without it.
+pub proof fn a_zero_never_lowers_a_days_solids(
+  earlier: [Reading],
+  zero: Reading,
+  later: [Reading],
+  aeration_volume: Value?,
+) {
+  require zero.value == 0
+
+  spec without = Figures.of(earlier + later, aeration_volume)
+  spec with_zero = Figures.of(earlier + [zero] + later, aeration_volume)
+  claim if without.mixed_liquor_solids is some(figure) { with_zero.mixed_liquor_solids == figure }
+  claim if without.waste_solids is some(figure) { with_zero.waste_solids == figure }
+}
+
 pub type Days = Decimal(1)
 
 // Without a reading of the effluent's solids, only the waste is counted.

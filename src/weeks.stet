@@ -134,6 +134,26 @@ fn Mean.of(figures: [Value?]) -> Mean {
   Mean { figure: if days == 0 { none } else { total.div(days, :half_up) }, days }
 }
 
+// A day whose mixed liquor solids or waste solids are zero leaves the week's as they'd be if it
+// hadn't been read.
+pub proof fn a_zero_never_lowers_a_weeks_solids(
+  earlier: [Figures],
+  day: Figures,
+  later: [Figures],
+) {
+  require earlier.size + later.size == 6
+
+  spec unread = Week.of(earlier + [Figures {}] + later).figures
+  spec with_day = Week.of(earlier + [day] + later).figures
+  claim if day.mixed_liquor_solids == 0 and unread.mixed_liquor_solids is some(figure) {
+    with_day.mixed_liquor_solids == figure
+  }
+
+  claim if day.waste_solids == 0 and unread.waste_solids is some(figure) {
+    with_day.waste_solids == figure
+  }
+}
+
 pub fn first_day(last: Date) -> Date {
   last.plus_days(-6) else panic("the day is long after the year 0")
 }
