@@ -41,7 +41,16 @@ spec fn is_counted(reading: Reading, measure: Measure) -> Bool {
   reading.measure == measure and reading.voided_at is none
 }
 
+spec fn count_above_zero(of_day: [Reading], measure: Measure) -> Int {
+  of_day.count(reading => is_counted(reading, measure) and reading.value > 0)
+}
+
+// Returns how many readings the mean is of.
 spec fn count_of(of_day: [Reading], measure: Measure) -> Int {
+  if measure is :mixed_liquor_solids | :waste_solids and count_above_zero(of_day, measure) > 0 {
+    return count_above_zero(of_day, measure)
+  }
+
   of_day.count(reading => is_counted(reading, measure))
 }
 
@@ -69,13 +78,16 @@ fn mean(of_day: [Reading], measure: Measure) -> Value? {
   claim is_mean(result, of_day, measure)
   claim if has_only_zeros(of_day, measure) { result is none or result == 0 }
 
-  var total: Amount = 0, count = 0
+  var total: Amount = 0, count = 0, zeros = 0
   for reading in of_day {
     if not reading.counts_as(measure) { continue }
     total += reading.value
     count += 1
+    if reading.value == 0 { zeros += 1 }
   }
 
+  // Sludge always has solids, so beside a real reading, a zero only says that none was sampled.
+  if measure is :mixed_liquor_solids | :waste_solids and zeros < count { count -= zeros }
   if count == 0 { none } else { total.div(count, :half_up) }
 }
 
@@ -117,12 +129,49 @@ pub proof fn a_zero_never_lowers_a_days_solids(
   later: [Reading],
   aeration_volume: Value?,
 ) {
-  require zero.value == 0
+  require zero.value == 0, earlier.size + later.size < Size.max_items()
 
-  spec without = Figures.of(earlier + later, aeration_volume)
-  spec with_zero = Figures.of(earlier + [zero] + later, aeration_volume)
-  claim if without.mixed_liquor_solids is some(figure) { with_zero.mixed_liquor_solids == figure }
-  claim if without.waste_solids is some(figure) { with_zero.waste_solids == figure }
+  claim if Figures.of(earlier + later, aeration_volume) returns without {
+    if Figures.of(earlier + [zero] + later, aeration_volume) returns with_zero {
+      (if without.mixed_liquor_solids is some(figure) { with_zero.mixed_liquor_solids == figure })
+        and (if without.waste_solids is some(figure) { with_zero.waste_solids == figure })
+    }
+  }
+
+  if Figures.of(earlier + later, aeration_volume) returns without {
+    if Figures.of(earlier + [zero] + later, aeration_volume) returns with_zero {
+      zero_leaves_the_mean(
+        earlier, zero, later, :mixed_liquor_solids, without.mixed_liquor_solids,
+        with_zero.mixed_liquor_solids,
+      )
+      zero_leaves_the_mean(
+        earlier, zero, later, :waste_solids, without.waste_solids, with_zero.waste_solids,
+      )
+    }
+  }
+}
+
+proof fn zero_leaves_the_mean(
+  earlier: [Reading],
+  zero: Reading,
+  later: [Reading],
+  measure: Measure,
+  without: Value?,
+  with_zero: Value?,
+) {
+  require zero.value == 0, measure is :mixed_liquor_solids | :waste_solids
+  require is_mean(without, earlier + later, measure)
+  require is_mean(with_zero, earlier + [zero] + later, measure)
+  claim without is none or with_zero == without
+
+  prove total_of(earlier + [zero] + later, measure) == total_of(earlier + later, measure)
+  prove count_above_zero(earlier + [zero] + later, measure)
+    == count_above_zero(earlier + later, measure)
+  prove if count_above_zero(earlier + later, measure) == 0 {
+    total_of(earlier + later, measure) == 0
+  }
+
+  prove count_of(earlier + [zero] + later, measure) >= count_of(earlier + later, measure)
 }
 
 pub type Days = Decimal(1)

@@ -7,7 +7,7 @@ import ./measures { Amount, Value }
 import ./readings
 import ./sludge_age { Figures, SludgeAge, Unknown }
 
-// How many of the week's days have a figure for each measure.
+// How many of the week's days each of its figures is from.
 pub data DaysRead is Json {
   mixed_liquor_solids: Int,
   return_solids: Int,
@@ -25,7 +25,7 @@ const no_solids_left: SludgeAge = :unknown(Unknown { reason: :no_solids_left })
 
 pub fn Week.of(days: [Figures]) -> Week {
   require days.size == 7
-  claim is_mean(
+  claim is_mean_of_sludge(
     result.figures.mixed_liquor_solids,
     result.days_read.mixed_liquor_solids,
     days.map(day => day.mixed_liquor_solids),
@@ -35,7 +35,7 @@ pub fn Week.of(days: [Figures]) -> Week {
     result.days_read.return_solids,
     days.map(day => day.return_solids),
   )
-  claim is_mean(
+  claim is_mean_of_sludge(
     result.figures.waste_solids,
     result.days_read.waste_solids,
     days.map(day => day.waste_solids),
@@ -72,9 +72,9 @@ pub fn Week.of(days: [Figures]) -> Week {
       result.figures.sludge_age()
     }
 
-  mixed_liquor_solids = Mean.of(days.map(day => day.mixed_liquor_solids))
+  mixed_liquor_solids = Mean.of_sludge(days.map(day => day.mixed_liquor_solids))
   return_solids = Mean.of(days.map(day => day.return_solids))
-  waste_solids = Mean.of(days.map(day => day.waste_solids))
+  waste_solids = Mean.of_sludge(days.map(day => day.waste_solids))
   effluent_solids = Mean.of(days.map(day => day.effluent_solids))
   influent_flow = Mean.of(days.map(day => day.influent_flow))
   return_flow = Mean.of(days.map(day => day.return_flow))
@@ -120,6 +120,15 @@ spec fn is_mean(mean: Value?, count: Int, figures: [Value?]) -> Bool {
   (2 * value.units - 1) * count <= 2 * total < (2 * value.units + 1) * count
 }
 
+// The same, but without the zeros, unless there's nothing else.
+spec fn is_mean_of_sludge(mean: Value?, count: Int, figures: [Value?]) -> Bool {
+  if figures.any(figure => figure is some(value) and value > 0) {
+    is_mean(mean, count, figures.filter(figure => figure != 0))
+  } else {
+    is_mean(mean, count, figures)
+  }
+}
+
 data Mean { figure: Value?, days: Int }
 
 fn Mean.of(figures: [Value?]) -> Mean {
@@ -132,6 +141,14 @@ fn Mean.of(figures: [Value?]) -> Mean {
   }
 
   Mean { figure: if days == 0 { none } else { total.div(days, :half_up) }, days }
+}
+
+// As in a day's mean, zeros for a sludge's solids only count if there's nothing else.
+fn Mean.of_sludge(figures: [Value?]) -> Mean {
+  claim is_mean_of_sludge(result.figure, result.days, figures)
+
+  without_zeros = Mean.of(figures.filter(figure => figure != 0))
+  if without_zeros.days > 0 { without_zeros } else { Mean.of(figures) }
 }
 
 // A day whose mixed liquor solids or waste solids are zero leaves the week's as they'd be if it
@@ -151,6 +168,46 @@ pub proof fn a_zero_never_lowers_a_weeks_solids(
 
   claim if day.waste_solids == 0 and unread.waste_solids is some(figure) {
     with_day.waste_solids == figure
+  }
+
+  if day.mixed_liquor_solids == 0 {
+    (before, after) = (
+      earlier.map(other => other.mixed_liquor_solids),
+      later.map(other => other.mixed_liquor_solids),
+    )
+    prove (earlier + [Figures {}] + later).map(other => other.mixed_liquor_solids)
+      == before + [none] + after
+    prove (earlier + [day] + later).map(other => other.mixed_liquor_solids)
+      == before + [some(Value(0))] + after
+    zero_leaves_the_mean(before, after)
+  }
+
+  if day.waste_solids == 0 {
+    (before, after) =
+      (earlier.map(other => other.waste_solids), later.map(other => other.waste_solids))
+    prove (earlier + [Figures {}] + later).map(other => other.waste_solids)
+      == before + [none] + after
+    prove (earlier + [day] + later).map(other => other.waste_solids)
+      == before + [some(Value(0))] + after
+    zero_leaves_the_mean(before, after)
+  }
+}
+
+proof fn zero_leaves_the_mean(earlier: [Value?], later: [Value?]) {
+  require earlier.size + later.size == 6
+  claim if Mean.of_sludge(earlier + [none] + later).figure is some(figure) {
+    Mean.of_sludge(earlier + [some(Value(0))] + later).figure == figure
+  }
+
+  (unread, with_zero) = (earlier + [none] + later, earlier + [some(Value(0))] + later)
+  (a, b) = (unread.filter(figure => figure != 0), with_zero.filter(figure => figure != 0))
+  prove a.count(figure => figure is not none) == b.count(figure => figure is not none)
+  prove a.sum(figure => (figure else 0).units) == b.sum(figure => (figure else 0).units)
+  prove Mean.of(a) == Mean.of(b)
+  if Mean.of(a).days == 0 {
+    prove every figure in unread { (figure else 0) == 0 }
+    prove unread.sum(figure => (figure else 0).units) == 0
+    prove with_zero.sum(figure => (figure else 0).units) == 0
   }
 }
 

@@ -154,7 +154,7 @@ test "a week with a day that wasn't read takes its age from its figures" {
   idle = Figures { aeration_volume: 4_000, mixed_liquor_solids: 2_500, waste_flow: 0 }
   days = [Figures { ..idle, waste_flow: 100, waste_solids: 0 }, Figures {}]
     + List.filled(5, Figures { ..idle, waste_solids: 8_000 })
-  expect Week.of(days).sludge_age is :known(age) and age.days == 90
+  expect Week.of(days).sludge_age is :known(age) and age.days == 75
   expect Week.of(List.filled(7, Figures {})).sludge_age
     == :unknown(Unknown { reason: :missing_reading, missing: :waste_flow })
 }
