@@ -574,3 +574,55 @@ test "the database refuses an order that outlasts its hours" {
     )
   })
 }
+
+const change_at_eleven: Text = "SHIFTS=day=03:00,evening=11:00,night=19:00"
+
+// `time` is on Monday 2027-01-18, such as "12:56".
+fn restart_at(time: Str, shifts: Str) {
+  set_clock("2027-01-18T{time}:00")
+  start([shifts])
+}
+
+test "if a new schedule's change has already passed, the order ends as the server starts" {
+  // The second of these times is on a clock that was set back.
+  (later_start, later_shifts) = (each("12:58", "12:50"), each(change_at_eleven, scene.usual_shifts))
+  on_monday((oli, sue) => {
+    batch = order_batch(sue, "1200", "3")
+    set_clock("2027-01-18T12:55:00")
+    expect current(oli).json_at("in_force") == batch.body
+    restart_at("12:56", change_at_eleven)
+    shown = current(oli)
+    expect shown.json_at("in_force") == "null"
+    expect shown.text_at("expired.expires_at").starts_with("2027-01-18T18:56:00")
+    expect shown.text_at("expired.first_expires_at") == batch.text_at("expires_at")
+
+    restart_at(later_start, later_shifts)
+    expect current(oli).contains(shown.json_at("expired"))
+    set_clock("2027-01-18T12:59:00")
+    expect current(oli).json_at("expired") == shown.json_at("expired")
+    expect oli.get("/days/2027-01-18").json_at("wasting_orders.0") == shown.json_at("expired")
+    expect manager()
+      .get("/sheets/2027-01")
+      .contains(
+        "It runs until 2027-01-18T12:56:00-06:00, or the next order. "
+          + "A new schedule brought that forward from 2027-01-18T13:00:00-06:00."
+      )
+  })
+}
+
+test "a new schedule's change ends a batch if it's still ahead, and not if the batch is over" {
+  is_over = each(false, true)
+  on_monday((oli, sue) => {
+    batch = order_batch(sue, "1200", "3")
+    restart_at(if is_over { "13:30" } else { "10:30" }, change_at_eleven)
+    if is_over {
+      expect has_expired(oli, batch)
+      return
+    }
+
+    set_clock("2027-01-18T10:59:59")
+    expect current(oli).text_at("in_force.expires_at") == "2027-01-18T17:00:00.000Z"
+    set_clock("2027-01-18T11:00:00")
+    expect current(oli).text_at("expired.expires_at") == "2027-01-18T17:00:00.000Z"
+  })
+}
