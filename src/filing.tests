@@ -59,7 +59,8 @@ data Model {
   plant: Plant = Plant {},
   entries: List<Entry> = [],
   last_reading: (Int, Size, Who)? = none,  // Its id, its place in `entries`, and its recorder.
-  last_order: (Int, Moment)? = none,       // Its id, and when it stops being in force.
+  last_order: (Int, Moment)? = none,  // Its id, and when it stops being in force.
+  last_shown: Moment? = none,  // When the crew last asked, and was shown an order in force.
 }
 
 fn Sample.taken_at(self) -> Moment {
@@ -170,7 +171,8 @@ fn skip_to(at: Moment) {
   start([])
 }
 
-fn Model.expect_current_order(self) {
+fn Model.expect_current_order(edit self) {
+  asked_at = Clock.now()
   current = manager().get("/wasting-orders/current")
   (id, ends_at) = @last_order else {
     expect current.json_at("in_force") == "null" and current.json_at("expired") == "null"
@@ -185,6 +187,10 @@ fn Model.expect_current_order(self) {
 
   expect current.json_at(absent) == "null" and current.int_at("{shown}.id") == id
   expect moment(current.text_at("{shown}.expires_at")) == ends_at
+
+  // Whatever the rule for a new schedule is, the record can't deny what the crew was shown.
+  if shown == "in_force" { @last_shown = asked_at }
+  if @last_shown is some(at) { expect at < moment(current.text_at("{shown}.expires_at")) }
 }
 
 data SheetLine is csv.Csv {
@@ -340,6 +346,18 @@ test "an order that's cut short twice ends at the earlier time" {
     :restart(Plant { rota: :two_shifts }),
     :restart(Plant { rota: :from_midnight }),
     :let_pass(8),
+  ])
+}
+
+test "no schedule or zone records an order as ending before the crew last saw it in force" {
+  set_time_limit(2m)
+  play([
+    :restart(Plant { rota: :from_midnight }),
+    each(Action.order, Action.order_batch(48)),
+    :let_pass(40),
+    :restart(Plant { place: each(Place.all), rota: each(Rota.all) }),
+    :let_pass(1),
+    :restart(Plant {}),
   ])
 }
 
