@@ -19,6 +19,7 @@
 13. An order with `hours` is never in force once they have passed, even after a retry or a restart.
 14. When an order's hours run out, the order that it replaced doesn't come back.
 15. A zero for mixed liquor solids or waste solids never lowers a figure.
+16. A new schedule never records an order as ending before a moment when it was shown in force.
 
 ## Other rules
 - A day is a calendar day in the plant's time zone, so a night shift's readings can be on two days' sheets.
@@ -45,7 +46,7 @@
 - The moment of a shift change belongs to the shift that starts. If the clocks skip a shift's start, it starts at the jump, and if they repeat it, the first time.
 - The last crew's order expires as the next crew arrives. They see that none is in force until their supervisor issues one, and are shown the expired order apart from that.
 - The order that was saved last replaces the others at once, whatever their times of issue say, and they all stay on the record. While a server's clock is behind that order's time of issue, it shows no order at all.
-- A new schedule or time zone leaves stored readings and targets in their days and shifts. It can end the order in force sooner, but never later, and leaves alone one that has expired. Going back to the old schedule doesn't undo that, so the supervisor has to issue the order again. The sheets show such an order with its earlier expiry, and with the one that it was issued with, as `first_expires_at`.
+- A new schedule or time zone leaves stored readings and targets in their days and shifts. It can end the order in force sooner, but never later, and leaves alone one that has expired. If the shift change that it gives the order has already passed, the order ends as the server starts, and no later start moves that. Going back to the old schedule doesn't undo that, so the supervisor has to issue the order again. The sheets show such an order with its earlier expiry, and with the one that it was issued with, as `first_expires_at`.
 - The schedule is in each copy's settings, so every copy is stopped before it changes. A start with a mistyped schedule may end the order in force, even if that start fails, and the supervisor then issues it again.
 - A manager can only change the accounts of those below them. One who's added by the `MANAGER_` settings is above everyone who has an account by then, and any manager who's added through the API.
 - Days and months before 1900 can't be asked for.

@@ -114,5 +114,9 @@ pub Migrations is db.Schema {
             check (expires_at - issued_at <= hours * 3600 * interval '1 second')
         """,
     ),
+    db.step(
+      "mark_expiries_at_start",
+      "alter table early_expiry add column is_at_start boolean not null default false",
+    ),
   ]
 }

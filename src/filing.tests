@@ -152,12 +152,20 @@ fn Model.set_target(edit self) {
 
 fn Model.restart(edit self, plant: Plant) {
   kill()
+  stopped_at = Clock.now()
   start(plant.settings())
   @plant = plant
   if @last_order is some((id, ends_at)) and Clock.now() < ends_at {
     place =
       @entries.find_last_where(entry => entry.kind == "wasting_order") else panic("it was added")
-    expires_at = min(ends_at, plant.next_change(@entries[place].at))
+    var expires_at = min(ends_at, plant.next_change(@entries[place].at))
+    if expires_at < stopped_at {
+      // It ends as the server starts, and only the server knows just when that was.
+      ready_at = Clock.now()
+      expires_at = moment(manager().get("/wasting-orders/current").text_at("expired.expires_at"))
+      expect stopped_at <= expires_at <= ready_at
+    }
+
     @last_order = (id, expires_at)
     @entries[place].expires_at = whole_seconds(expires_at)
   }

@@ -87,6 +87,13 @@ claim before orders.save(_, _, entry) {
   }
 }
 
+// Whatever cuts an order short can't make it end in the past, when it may have been shown in force.
+claim never uses access.early_expiries except [orders.save_early_expiry, orders.all_orders]
+
+claim before orders.save_early_expiry(_, order, expires_at, _) {
+  last Clock.now() returned now and now <= expires_at < order.expires_at
+}
+
 // Whatever route saves a target, it's filed under the day and the shift in which it's set.
 claim never uses access.targets_by except [targets.save]
 
@@ -131,7 +138,7 @@ fn main() {
   opened.migrate<database.Migrations>()
   with Db = opened {
     accounts.add_manager_from_settings()
-    db.transaction(tx => orders.save_early_expiry(edit tx, schedule))
+    db.transaction(tx => orders.apply_schedule(edit tx, schedule))
   }
 
   session.bearer_only()

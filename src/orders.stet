@@ -173,18 +173,8 @@ fn Current.at(now: Moment, latest: Order?, schedule: Schedule) -> Current {
   claim (result.expired is not none)
     == (latest is some(order) and order.issued_at <= now and result.in_force is none)
 
-  // It's shown as it was stored, unless a new schedule has just ended it early.
-  claim if result.expired is some(shown) {
-    latest is some(order)
-      and shown == Order { ..order, expires_at: shown.expires_at }
-      and shown.expires_at <= now
-      and shown.expires_at
-        == if order.expires_at <= now {
-          order.expires_at
-        } else {
-          schedule.shift_at(order.issued_at).ends_at
-        }
-  }
+  // An expired order is shown as it's on the record, whatever the schedule says now.
+  claim result.expired is none or result.expired == latest
 
   // Under any schedule, the crew is never told to pump a batch for longer than was ordered, or
   // after the shift that it was issued in. A new schedule can only have stored an earlier expiry.
@@ -202,7 +192,6 @@ fn Current.at(now: Moment, latest: Order?, schedule: Schedule) -> Current {
   shift = schedule.shift_at(now)
   stored = latest else return Current { shift }
   if now < stored.issued_at { return Current { shift } }
-  if now >= stored.expires_at { return Current { shift, expired: stored } }
 
   order = Order {
     ..stored,
@@ -212,7 +201,7 @@ fn Current.at(now: Moment, latest: Order?, schedule: Schedule) -> Current {
   if now < order.expires_at {
     Current { shift, in_force: order }
   } else {
-    Current { shift, expired: order }
+    Current { shift, expired: stored }
   }
 }
 
@@ -237,13 +226,23 @@ fn show_current(_: Person, edit tx: Tx) -> Current {
 
 // The server calls this as it starts. If its schedule cuts the latest order short, that's saved, so
 // that a later change of schedule can't put the order back in force.
-pub fn save_early_expiry(edit tx: Tx, schedule: Schedule) {
-  now = Clock.now()
+pub fn apply_schedule(edit tx: Tx, schedule: Schedule) {
   order = find_latest(edit tx) else return
-  ends_at = schedule.shift_at(order.issued_at).ends_at
-  if now >= order.expires_at or ends_at >= order.expires_at { return }
+  now = Clock.now()
+  ends_at = max(schedule.shift_at(order.issued_at).ends_at, now)
+  if ends_at < order.expires_at {
+    save_early_expiry(edit tx, order, ends_at, is_at_start: ends_at == now)
+  }
+}
+
+// Once an order has ended at a start, no other start moves that, even if the clock was set back.
+fn save_early_expiry(edit tx: Tx, order: Order, expires_at: Moment, is_at_start: Bool) {
   tx.execute("""
-    insert into {access.early_expiries()} (order_id, expires_at) values ({order.id}, {ends_at})
+    insert into {access.early_expiries()} (order_id, expires_at, is_at_start)
+    select {order.id}, {expires_at}, {is_at_start}
+    where not exists (
+      select 1 from {access.early_expiries()} saved
+      where saved.order_id = {order.id} and saved.is_at_start)
     on conflict do nothing
     """)
 }
