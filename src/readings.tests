@@ -1,6 +1,6 @@
 import keys
 import tasks
-import server/scenarios { Reply, TestClient, anonymous, kill, start }
+import server/scenarios { Reply, TestClient, anonymous, kill, set_peer, start }
 import server/test_db
 import ./scene {
   breaks_rule, run_sql, void_reading, enter, hire, is_too_late, manager, set_clock, with_server,
@@ -328,6 +328,29 @@ test "a closed day is too late even if it's full, or the reading is void or some
     expect is_too_late(void_reading(oli, added))
     expect void_reading(meg, added).status() == 200
     expect is_too_late(void_reading(oli, added))
+  })
+}
+
+test "what arrives as the 7th ends is in time, though a slow database saves it on the 8th" {
+  with_server(() => {
+    set_clock("2027-02-07T23:00:00")
+    oli = hire("oli", "operator")
+    earlier = enter(oli, "waste_flow", "100", "2027-01-31T08:00")
+    set_peer("sql", :slow(50ms))
+    set_clock("2027-02-07T23:59:59")
+    statuses = tasks.map_index(5, i => {
+      if i == 4 { return void_reading(oli, earlier).status() }
+      enter(oli, "return_flow", "{i}", "2027-01-31T09:00").status()
+    })
+
+    expect statuses == [201, 201, 201, 201, 200]
+    set_clock("2027-02-08T00:00:00")
+    expect is_too_late(enter(oli, "return_flow", "5", "2027-01-31T09:00"))
+
+    set_peer("sql", :ok)
+    sheet = manager().get("/sheets/2027-01").body
+    expect sheet.count(",oli,2027-02-07T23:59:59-06:00,") == 4
+    expect sheet.contains("until oli voided it at 2027-02-07T23:59:59-06:00")
   })
 }
 
