@@ -1,7 +1,8 @@
 import keys
 import tasks
-import server/scenarios { Reply, TestClient, anonymous, kill, set_peer, start }
+import server/scenarios { Reply, TestClient, anonymous, kill, set_peer, start, wait }
 import server/test_db
+import ./plant_model { moment }
 import ./scene {
   breaks_rule, run_sql, void_reading, enter, hire, is_too_late, manager, set_clock, with_server,
 }
@@ -351,6 +352,44 @@ test "what arrives as the 7th ends is in time, though a slow database saves it o
     sheet = manager().get("/sheets/2027-01").body
     expect sheet.count(",oli,2027-02-07T23:59:59-06:00,") == 4
     expect sheet.contains("until oli voided it at 2027-02-07T23:59:59-06:00")
+  })
+}
+
+// In tenths of a second, a request is begun `after` 23:59:58.45, and its body `takes` some more.
+type Tenths = Int where 0 <= it <= 20
+data Sending { after: Tenths, takes: Tenths, is_voiding: Bool, has_key: Bool }
+type Sendings = List<Sending> where it.size <= 4
+type StatementMs = Int where 0 <= it <= 300
+
+test "however slow the database is, a reading or a voiding goes by when all of it had arrived" (
+  sendings: Sendings,
+  statement_ms: StatementMs,
+) {
+  set_time_limit(2m)
+  with_server(() => {
+    set_clock("2027-02-07T23:00:00")
+    oli = hire("oli", "operator")
+    earlier = sendings.map(_ => enter(oli, "waste_flow", "100", "2027-01-31T08:00"))
+    set_peer("sql", :slow(statement_ms * 1ms), optional: true)
+    set_clock("2027-02-07T23:59:58.450")
+    tasks.each_index(sendings.size, i => {
+      sending = sendings[i]
+      var tablet = oli.with_slow_body(sending.takes * 100ms)
+      if sending.has_key { tablet = tablet.with_header("idempotency-key", "k{i}") }
+      wait(sending.after * 100ms)
+      sent_by = Clock.now() + sending.takes * 100ms
+      (reply, field) = if sending.is_voiding {
+        (void_reading(tablet, earlier[i]), "voided_at")
+      } else {
+        (enter(tablet, "return_flow", "1", "2027-01-31T09:00"), "recorded_at")
+      }
+
+      expect is_too_late(reply) == (sent_by > moment("2027-02-08T00:00:00-06:00"))
+      if is_too_late(reply) { return }
+
+      // The simulated network takes a few milliseconds.
+      expect sent_by - 40ms < moment(reply.text_at(field)) < sent_by + 40ms
+    })
   })
 }
 
