@@ -14,6 +14,7 @@ import server/session_sql
 import ./access { Person, Role }
 import ./accounts
 import ./advice
+import ./arrivals
 import ./bench_sheet
 import ./database
 import ./month_sheet
@@ -37,20 +38,21 @@ spec fn is_within_reach(person: Person, day: Date, today: Date) -> Bool {
   person.role >= Role.supervisor.rank() or today.day_number() - day.day_number() <= 7
 }
 
-// Whatever route saves a reading or voids one, an operator goes back at most seven days.
-claim before readings.save(_, person, entry) inside db.change {
-  any Clock.now() returned now {
-    entry.recorded_at == now and any plant.schedule() returned schedule {
-      is_within_reach(person, entry.day, schedule.day_at(now))
+// Whatever route saves a reading or voids one, an operator goes back at most seven days from
+// when the request arrived.
+claim before readings.save(_, person, entry) inside http.run_route {
+  last arrivals.noted() returned arrival
+    and entry.recorded_at == arrival.at
+    and any plant.schedule() returned schedule {
+      is_within_reach(person, entry.day, schedule.day_at(arrival.at))
     }
-  }
 }
 
-claim before access.voidings_by(person, _) inside db.change {
+claim before access.voidings_by(person, _) inside http.run_route {
   last readings.find_origin(_, _) returned origin
-    and last Clock.now() returned now
+    and last arrivals.noted() returned arrival
     and any plant.schedule() returned schedule {
-      is_within_reach(person, origin.day, schedule.day_at(now))
+      is_within_reach(person, origin.day, schedule.day_at(arrival.at))
     }
 }
 

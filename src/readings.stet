@@ -10,14 +10,15 @@ import server/row
 import server/row_ids { Id }
 import server/verbs { Verbs }
 import ./access { Person, Readings }
+import ./arrivals { Arrival }
 import ./measures { Measure, Minutes, Value }
 import ./plant
 import ./shifts { Shift }
 
 pub fn add_routes(edit router: http.Router<Text>) {
-  router.change("POST /readings", record)
+  arrivals.change(edit router, "POST /readings", record)
   router.query("GET /readings/:id", show)
-  router.change("POST /readings/:id/void", void)
+  arrivals.change(edit router, "POST /readings/:id/void", void)
 }
 
 // The day and the shift are stored, so that a new schedule doesn't rewrite the old sheets.
@@ -136,7 +137,7 @@ fn check_room(edit tx: Tx, person: Person, day: Date) {
   }
 }
 
-fn record(person: Person, edit tx: Tx, new: NewReading) -> Created<Reading> {
+fn record(person: Person, edit tx: Tx, arrival: Arrival, new: NewReading) -> Created<Reading> {
   claim before save(_, _, entry) {
     entry.measure == new.measure
       and entry.minutes == new.minutes
@@ -144,10 +145,10 @@ fn record(person: Person, edit tx: Tx, new: NewReading) -> Created<Reading> {
       and (new.taken_at is none or new.taken_at == entry.taken_at)
   }
 
-  (now, schedule) = (Clock.now(), plant.schedule())
-  taken_at = new.check(now)
+  schedule = plant.schedule()
+  taken_at = new.check(arrival.at)
   day = schedule.day_at(taken_at)
-  access.check_in_time(person, day, schedule.day_at(now))
+  access.check_in_time(person, day, schedule.day_at(arrival.at))
   check_room(edit tx, person, day)
   entry = Entry {
     measure: new.measure,
@@ -156,7 +157,7 @@ fn record(person: Person, edit tx: Tx, new: NewReading) -> Created<Reading> {
     taken_at,
     day,
     shift: schedule.shift_at(taken_at),
-    recorded_at: now,
+    recorded_at: arrival.at,
   }
 
   id = save(edit tx, person, entry)
@@ -195,14 +196,13 @@ fn find_origin(edit tx: Tx, id: Int) -> Origin {
 }
 
 // A wrong reading is struck out and not erased, as it would be on paper.
-fn void(person: Person, edit tx: Tx, id: Int, voiding: Voiding) -> Reading {
+fn void(person: Person, edit tx: Tx, arrival: Arrival, id: Int, voiding: Voiding) -> Reading {
   origin = find_origin(edit tx, id)
-  now = Clock.now()
-  access.check_in_time(person, origin.day, plant.schedule().day_at(now))
+  access.check_in_time(person, origin.day, plant.schedule().day_at(arrival.at))
   added = tx.execute_and_count("""
     insert into {access.voidings_by(person, origin.recorder_id)}
       (reading_id, reason, voider_id, voided_at)
-    values ({id}, {voiding.reason}, {person.id}, {now})
+    values ({id}, {voiding.reason}, {person.id}, {arrival.at})
     on conflict (reading_id) do nothing
     """)
   if added == 0 {

@@ -393,6 +393,21 @@ test "however slow the database is, a reading or a voiding goes by when all of i
   })
 }
 
+test "nothing that an operator sent in time is saved over a minute after midnight" {
+  delay = each(1s, 2s, 4s, 14s, 29s, 65s)
+  with_server(() => {
+    set_clock("2027-02-07T23:00:00")
+    oli = hire("oli", "operator")
+    set_peer("sql", :slow(delay))
+    set_clock("2027-02-07T23:59:59")
+    reply = enter(oli.with_timeout(1m), "return_flow", "1", "2027-01-31T09:00")
+    set_peer("sql", :ok)
+    wait(2m)
+    expect reply.status() == 201 or reply.status() >= 500
+    expect test_db.rows("select id from reading").size == if reply.status() == 201 { 1 } else { 0 }
+  })
+}
+
 test "an operator can't hold a day open by starting a request before midnight" {
   with_server(() => {
     set_clock("2027-02-07T23:59:55")

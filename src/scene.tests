@@ -57,7 +57,13 @@ pub fn hire(name: Str, role: Str) -> TestClient {
 pub fn account_path(person: TestClient) -> Text { "/accounts/{person.get("/me").text_at("id")}" }
 
 // `at` is a time on the plant's clocks in winter, such as "2027-01-15T10:00:00".
-pub fn set_clock(at: Str) { move_clock(plant_model.moment("{at}-06:00") - Clock.now()) }
+pub fn set_clock(at: Str) {
+  wanted = plant_model.moment("{at}-06:00")
+  move_clock(wanted - Clock.now())
+
+  // The clock moves by whole milliseconds, and so may have stopped short.
+  if Clock.now() < wanted { move_clock(1ms) }
+}
 
 // `at` is a time on the plant's clocks in winter, such as "2027-02-28T08:00".
 pub fn enter(by: TestClient, measure: Str, value: Str, at: Str) -> Reply {

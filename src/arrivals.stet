@@ -1,0 +1,69 @@
+// When a request reached the server. A handler can't tell that from the clock, since it only starts
+// after several trips to the database, and starts again if it conflicts with another.
+import error
+import serving
+import type_parts
+import server/db { Tx }
+import server/http { Input }
+import server/marks
+import server/repeats
+import server/row_ids
+import server/verbs { Caller, Outcome }
+
+pub type Arrival { pub readonly at: Moment }
+
+// Each request has its own, which is 0 until it's set.
+const noted_at = serving.Note.new(:request)
+
+// Call this once the whole request is in, before anything waits. Only the first call counts.
+pub fn note() {
+  if noted_at.get() != 0 { return }
+  noted_at.set(Clock.now().micros())
+}
+
+fn noted() -> Arrival {
+  if noted_at.get() == 0 { panic("an arrival is noted before its caller is looked up") }
+  Arrival { at: Moment.epoch() + noted_at.get() * 1us }
+}
+
+// This is `router.change`, for a handler that takes its request's Arrival after the transaction.
+// That can't be an ordinary input, since those are read in the transaction, where a note can't be.
+pub inline fn change<W: Caller<Text>, A: record of Input, O: row_ids.Searchable + Outcome of db.Recorded>(
+  edit router: http.Router<Text>,
+  route: Route<W, A, O>,
+  handler: pure fn(W, edit Tx, Arrival, ..A) -> O fails error.Error allowing marks.InTx,
+) {
+  from handler
+
+  router.writes(route.planned, call => {
+    arrival = noted()
+    W.enter(call.by, call.request)
+    verbs.change_once<http.Router<Text>, W, A, O, error.Error>(
+      call,
+      repeats.key_sent(call),
+      :optional,
+      (caller, tx) => handler(caller, edit tx, arrival, ..call.inputs<A>()),
+    )
+  })
+}
+
+// A method and a path, which are checked against the handler as the program is built.
+pub type Route<W: Caller<Text>, A, O> { planned: read http.Planned<http.Writes, W.By> }
+
+pub Route<W: Caller<Text>, A: record of Input, O: Outcome> is FromLiteral<()> {
+  fn plan(pieces: [Str], _known: [type_parts.Nothing?]) -> http.Planned<http.Writes, W.By>
+      fails type_parts.Refused {
+    http.plan<http.Writes, Text, W.By>(
+      pieces[0],
+      W.checks,
+      http.taken_by<A>,
+      http.taken_by<W.Given>,
+      W.role,
+      O.sends,
+    )
+  }
+
+  fn fill(plan: http.Planned<http.Writes, W.By>, .._holes: ()) -> Route<W, A, O> {
+    Route { planned: plan }
+  }
+}
