@@ -5,8 +5,8 @@ import zone
 import server/scenarios { Reply, TestClient, kill, move_clock, set_peer, start, wait }
 import ./plant_model { moment }
 import ./scene {
-  account_path, after_weekday_wasting, breaks_rule, enter, hire, manager, on_monday, order_batch,
-  order_rate, run_sql, set_clock, set_target, void_reading, with_server,
+  account_path, after_weekday_wasting, breaks_rule, enter, hire, is_held_up, manager, on_monday,
+  order_batch, order_rate, run_sql, set_clock, set_target, void_reading, while_held, with_server,
 }
 
 with scenarios, keys.Keys, keys.KeyChecks = scene.database_keys()
@@ -121,6 +121,46 @@ test "however the clock jumps, an order that has been replaced is never shown ag
   })
 }
 
+test "an order that's held up past a shift change is refused, whether or not another was issued" {
+  sam_orders = each(true, false)
+  on_monday((oli, sue) => {
+    sam = hire("sam", "supervisor")
+    var issued = List<Text>()
+    set_clock("2027-01-18T13:59:59")
+    held = while_held(
+      3s,
+      () => order_rate(sue, 1_200),
+      () => {
+        wait(2s)
+        if sam_orders { issued.push(order_rate(sam, 0).body) }
+      },
+    )
+
+    expect is_held_up(held)
+    expect current(oli).json_at("in_force") == (issued.first() else "null")
+    expect oli.get("/days/2027-01-18").json_at("wasting_orders") == "[{issued.join(",")}]"
+  })
+}
+
+test "a mistaken order that's held up doesn't replace its correction, and a lone one is issued" {
+  on_monday((oli, sue) => {
+    mistake = while_held(
+      1.5s,
+      () => order_rate(sue, 12_000),
+      () => {
+        wait(1s)
+        expect order_rate(sue, 120).status() == 201
+      },
+    )
+
+    expect is_held_up(mistake) and current(oli).json_at("in_force.rate") == "120.00"
+    expect oli.get("/days/2027-01-18").int_at("wasting_orders.size") == 1
+
+    alone = while_held(1.5s, () => order_rate(sue, 130), () => {})
+    expect alone.status() == 201 and current(oli).json_at("in_force") == alone.body
+  })
+}
+
 // Each of a first order's statements takes `delay`, and the shift changes halfway through one of
 // them, as a second order is sent. Returns how long after the change each got its reply.
 fn hold_up_order(delay: Duration, statement: Int) -> List<Duration> {
@@ -130,19 +170,23 @@ fn hold_up_order(delay: Duration, statement: Int) -> List<Duration> {
     (sue, sam) = (hire("sue", "supervisor"), hire("sam", "supervisor"))
     move_clock(change - head_start - Clock.now())
     set_peer("sql", :slow(delay))
-    answered = tasks.map_index(2, i => {
-      if i == 0 {
-        expect order_rate(sue, 100).status() == 201
-      } else {
-        wait(head_start + 1ms)
-        set_peer("sql", :ok)
-        expect order_rate(sam, 120).status() == 201
-      }
-
-      Clock.now() - change
+    replies = tasks.map_index(2, i => {
+      if i == 0 { return (order_rate(sue, 100), Clock.now() - change) }
+      wait(head_start + 1ms)
+      set_peer("sql", :ok)
+      (order_rate(sam, 120), Clock.now() - change)
     })
 
-    expect current(sam).json_at("in_force") != "null"
+    answered = replies.map(reply => reply.1)
+    (first, second) = (replies[0].0, replies[1].0)
+    expect second.status() == 201 and current(sam).json_at("in_force") == second.body
+    on_sheet = sam.get("/days/2027-03-01").json_at("wasting_orders")
+    if first.status() == 201 {
+      expect moment(first.text_at("expires_at")) == change
+      expect on_sheet == "[{first.body},{second.body}]"
+    } else {
+      expect is_held_up(first) and on_sheet == "[{second.body}]"
+    }
   })
 
   answered

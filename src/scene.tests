@@ -4,8 +4,9 @@
 import json
 import keys { FakeKeys }
 import sql
+import tasks
 import server/db { Schema }
-import server/scenarios { Reply, TestClient, anonymous, as_user, move_clock }
+import server/scenarios { Reply, TestClient, anonymous, as_user, move_clock, set_peer, wait }
 import server/test_db
 import ./database
 import ./main
@@ -159,6 +160,24 @@ pub fn order_batch(by: TestClient, rate: Str, hours: Str) -> Reply {
 
 pub fn set_target(by: TestClient, days: Str) -> Reply {
   by.post("/target-age", "\{\"days\":{days}\}")
+}
+
+// Delays the first message that `held` sends to the database, and meanwhile runs `other`.
+pub fn while_held(delay: Duration, held: concurrent fn() -> Reply, other: fn()) -> Reply {
+  set_peer("sql", :slow(delay))
+  (_, reply) = tasks.all(() => {
+    wait(50ms)
+    set_peer("sql", :ok)
+    other()
+  }, held)
+
+  reply
+}
+
+pub fn is_held_up(reply: Reply) -> Bool {
+  reply.status() == 409
+    and reply.text_at("error") == "held_up"
+    and reply.text_at("message").contains("Check what stands before you resend it.")
 }
 
 // Sends a statement straight to the database, as another program might.

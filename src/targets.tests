@@ -3,7 +3,8 @@ import tasks
 import server/scenarios { TestClient, move_clock, set_peer, wait }
 import ./plant_model { moment }
 import ./scene {
-  breaks_rule, hire, manager, order_rate, run_sql, set_clock, set_target, with_server,
+  breaks_rule, hire, is_held_up, manager, on_monday, order_rate, run_sql, set_clock, set_target,
+  while_held, with_server,
 }
 
 with scenarios, keys.Keys, keys.KeyChecks = scene.database_keys()
@@ -100,6 +101,26 @@ test "a supervisor has 200 targets a day, even from two terminals, and can still
   })
 }
 
+test "a mistaken target that's held up doesn't replace its correction, and a lone one is set" {
+  on_monday((oli, sue) => {
+    mistake = while_held(
+      1.5s,
+      () => set_target(sue, "1"),
+      () => {
+        wait(1s)
+        expect set_target(sue, "10").status() == 201
+      },
+    )
+
+    expect is_held_up(mistake) and shown(oli, 1, "2027-01-18") == "10"
+    sheet = manager().get("/sheets/2027-01").body
+    expect sheet.count("target_sludge_age") == 1 and sheet.contains("target_sludge_age,,,10.0,")
+
+    expect while_held(1.5s, () => set_target(sue, "12"), () => {}).status() == 201
+    expect shown(oli, 1, "2027-01-18") == "12"
+  })
+}
+
 // Each of the first target's statements takes a second, and the day ends during each in turn.
 test "a target that's held up at midnight doesn't replace one that was set after it" {
   head_start = each(0..6) * 1s + 500ms
@@ -115,7 +136,7 @@ test "a target that's held up at midnight doesn't replace one that was set after
       set_target(sam, "12")
     })
 
-    expect replies.all(reply => reply.status() == 201)
-    expect replies[0].text_at("day") == "2027-03-02" or shown(sam, 2, "2027-03-02") == "10 12"
+    expect is_held_up(replies[0]) and replies[1].status() == 201
+    expect shown(sam, 2, "2027-03-02") == "- 12"
   })
 }
