@@ -20,6 +20,7 @@
 14. When an order's hours run out, the order that it replaced doesn't come back.
 15. A zero for mixed liquor solids or waste solids never lowers a figure.
 16. A new schedule never records an order as ending before a moment when it was shown in force.
+17. An order or a target never replaces one that reached the server after it, and a held-up order is never in force on the next shift.
 
 ## Other rules
 - A day is a calendar day in the plant's time zone, so a night shift's readings can be on two days' sheets.
@@ -29,6 +30,8 @@
 - Each supervisor can issue 200 orders a day, and set 200 targets besides.
 - A bad field gets its 400 before `too_late`, which comes before `day_full`, `already_void` and the refusal to void someone else's reading.
 - A request counts as done when the whole of it arrived, by the server's clock, which is the time of entry or voiding that the sheet shows. So under rule 7, one that arrives as the 7th ends is in time, even if it's saved just after midnight.
+- An order's time of issue, or a target's, is when it's worked out for saving, and not when it arrived. So a held-up batch's hours start then, and one that's held past midnight is filed under the new day.
+- A bad field gets its 400 before `held_up`, which comes before `day_full`.
 - A voided reading stays on the sheets with who voided it and why, and nothing is worked out from it. Voiding can't be undone, so enter the reading again.
 - An index uses a 30-minute settled volume, and the mixed liquor solids that were sampled nearest to it on the same day. Of two that are equally near, the later entry is used. If the nearest is zero, the index is refused, and doesn't move on to the next.
 - A day's figure for a flow or for solids is the mean of its readings, to two places, apart from the zeros that README.md says are left out. So a plant that wastes in batches should record the waste flow as a daily rate.

@@ -10,20 +10,25 @@ import server/repeats
 import server/row_ids
 import server/verbs { Caller, Outcome }
 
-pub type Arrival { pub readonly at: Moment }
+// `ticks` is the same moment in microseconds of this process's monotonic clock, which can't be set.
+pub type Arrival { pub readonly at: Moment, pub readonly ticks: Int }
 
-// Each request has its own, which is 0 until it's set.
+pub fn Arrival.time_since(self) -> Duration { (Clock.monotonic_micros() - @ticks) * 1us }
+
+// Each request has its own of these, which are 0 until they're set.
 const noted_at = serving.Note.new(:request)
+const noted_ticks = serving.Note.new(:request)
 
 // Call this once the whole request is in, before anything waits. Only the first call counts.
 pub fn note() {
   if noted_at.get() != 0 { return }
   noted_at.set(Clock.now().micros())
+  noted_ticks.set(Clock.monotonic_micros())
 }
 
 fn noted() -> Arrival {
   if noted_at.get() == 0 { panic("an arrival is noted before its caller is looked up") }
-  Arrival { at: Moment.epoch() + noted_at.get() * 1us }
+  Arrival { at: Moment.epoch() + noted_at.get() * 1us, ticks: noted_ticks.get() }
 }
 
 // This is `router.change`, for a handler that takes its request's Arrival after the transaction.

@@ -118,5 +118,14 @@ pub Migrations is db.Schema {
       "mark_expiries_at_start",
       "alter table early_expiry add column is_at_start boolean not null default false",
     ),
+    db.step(
+      "add_turns",
+      """
+        alter table wasting_order
+          add column run_id bigint, add column arrival_ticks bigint, add column arrived_by timestamptz;
+        alter table target_age
+          add column run_id bigint, add column arrival_ticks bigint, add column arrived_by timestamptz
+        """,
+    ),
   ]
 }

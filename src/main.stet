@@ -22,6 +22,7 @@ import ./orders
 import ./plant
 import ./readings
 import ./targets
+import ./turns
 
 // Whatever route saves a reading, it's filed under the day and the shift in which it was taken.
 claim never uses access.readings_by except [readings.save]
@@ -89,6 +90,23 @@ claim before orders.save(_, _, entry) {
   }
 }
 
+// However long an order was held up, it's only ever in force in the shift in which it arrived.
+claim before orders.save(_, _, entry) inside http.run_route {
+  last arrivals.noted() returned arrival and any plant.schedule() returned schedule {
+    schedule.shift_at(arrival.at).starts_at <= entry.issued_at
+      and entry.expires_at <= schedule.shift_at(arrival.at).ends_at
+  }
+}
+
+// An order or a target is only saved in its turn, which was checked in the same transaction.
+claim before orders.save(_, _, entry) inside db.change {
+  last turns.for_order(_, _) returned turn and entry.turn == turn
+}
+
+claim before targets.save(_, _, entry) inside db.change {
+  last turns.for_target(_, _) returned turn and entry.turn == turn
+}
+
 // Whatever cuts an order short can't make it end in the past, when it may have been shown in force.
 claim never uses access.early_expiries except [orders.save_early_expiry, orders.all_orders]
 
@@ -138,9 +156,10 @@ fn main() {
   // handler has checked is still true when it commits.
   var opened = db.open_from_settings(db.all_serializable())
   opened.migrate<database.Migrations>()
-  with Db = opened {
+  run = with Db = opened {
     accounts.add_manager_from_settings()
     db.transaction(tx => orders.apply_schedule(edit tx, schedule))
+    db.transaction(turns.start_run)
   }
 
   session.bearer_only()
@@ -148,7 +167,8 @@ fn main() {
   cores.each(config.core_count(port), _ => {
     with Db = opened,
         session.Sessions = session_sql.in_db(),
-        settings.Given = settings.give(schedule) {
+        settings.Given = settings.give(schedule),
+        settings.Given = settings.give(run) {
       http.serve(host, port, http_config, accounts.identify, http.coded_errors, add_routes)
     }
   })

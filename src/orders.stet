@@ -12,13 +12,15 @@ import server/row_ids { Id }
 import server/verbs { Verbs }
 import ./access { Orders, Person, Supervisor }
 import ./advice
+import ./arrivals { Arrival }
 import ./measures { Value }
 import ./plant
 import ./shifts { Schedule, Shift }
 import ./targets { TargetDays }
+import ./turns
 
 pub fn add_routes(edit router: http.Router<Text>) {
-  router.change("POST /wasting-orders", issue)
+  arrivals.change(edit router, "POST /wasting-orders", issue)
   router.query("GET /wasting-orders/current", show_current)
 }
 
@@ -87,7 +89,7 @@ fn check_room(edit tx: Tx, supervisor: Supervisor, day: Date) {
   }
 }
 
-fn issue(supervisor: Supervisor, edit tx: Tx, new: NewOrder) -> Created<Order> {
+fn issue(supervisor: Supervisor, edit tx: Tx, arrival: Arrival, new: NewOrder) -> Created<Order> {
   claim before save(_, _, entry) {
     entry.rate == new.rate
       and entry.hours == new.hours
@@ -103,12 +105,10 @@ fn issue(supervisor: Supervisor, edit tx: Tx, new: NewOrder) -> Created<Order> {
       and entry.suggested_rate == if report.advice is :known(known) { known.rate } else { none }
   }
 
-  // Reading the order that this replaces makes two issues take turns. So one that's held up past a
-  // shift change starts again with the new time, and can't replace a later one once it has expired.
-  _ = find_latest(edit tx)
-
+  turn = turns.for_order(edit tx, arrival)
   (now, schedule) = (Clock.now(), plant.schedule())
   (day, shift) = (schedule.day_at(now), schedule.shift_at(now))
+  if shift != schedule.shift_at(arrival.at) { fail turns.held_up("the shift has changed") }
   check_room(edit tx, supervisor, day)
   report = advice.of_day(edit tx, day)
   entry = Entry {
@@ -120,6 +120,7 @@ fn issue(supervisor: Supervisor, edit tx: Tx, new: NewOrder) -> Created<Order> {
     shift,
     target_days: report.target_days,
     suggested_rate: if report.advice is :known(known) { known.rate } else { none },
+    turn,
   }
 
   id = save(edit tx, supervisor, entry)
@@ -135,6 +136,7 @@ pub data Entry {
   shift: Shift,
   target_days: TargetDays?,
   suggested_rate: Value?,
+  turn: turns.Turn,
 }
 
 // Returns the new order's id. The claims in main.stet say what every caller has to pass.
@@ -142,11 +144,12 @@ fn save(edit tx: Tx, supervisor: Supervisor, entry: Entry) -> Int {
   row.required(tx.execute_one<Int>("""
     insert into {access.orders_by(supervisor)}
       (rate, hours, issuer_id, issued_at, expires_at, day, shift, shift_date, target_days,
-        suggested_rate)
+        suggested_rate, run_id, arrival_ticks, arrived_by)
     values
       ({entry.rate}, {entry.hours}, {supervisor.caller.id}, {entry.issued_at}, {entry.expires_at},
         {entry.day}, {entry.shift.name}, {entry.shift.date}, {entry.target_days},
-        {entry.suggested_rate})
+        {entry.suggested_rate}, {entry.turn.run_id}, {entry.turn.arrival_ticks},
+        {entry.turn.arrived_by})
     returning id
     """))
 }

@@ -205,7 +205,7 @@ test "an order that's held up while the next shift's is issued doesn't replace i
 // With this shorter delay, the two orders run side by side.
 test "an order that's held up at the end of a shift doesn't replace the next shift's" {
   set_time_limit(2m)
-  last = 31
+  last = 34
   statement = each(0..=last)
   answered = hold_up_order(250ms, statement)
 

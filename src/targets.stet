@@ -8,13 +8,16 @@ import server/http { Created }
 import server/members_sql
 import server/row
 import server/row_ids { Id }
-import server/verbs { Verbs }
 import ./access { Supervisor, Targets }
+import ./arrivals { Arrival }
 import ./plant
 import ./shifts { Shift }
 import ./sludge_age { Days }
+import ./turns
 
-pub fn add_routes(edit router: http.Router<Text>) { router.change("POST /target-age", set) }
+pub fn add_routes(edit router: http.Router<Text>) {
+  arrivals.change(edit router, "POST /target-age", set)
+}
 
 pub type TargetDays = Days where 0.5 <= it <= 100
 
@@ -61,7 +64,7 @@ fn check_room(edit tx: Tx, supervisor: Supervisor, day: Date) {
   }
 }
 
-fn set(supervisor: Supervisor, edit tx: Tx, new: NewTarget) -> Created<Target> {
+fn set(supervisor: Supervisor, edit tx: Tx, arrival: Arrival, new: NewTarget) -> Created<Target> {
   claim before save(_, _, entry) {
     entry.days == new.days and last Clock.now() returned now and entry.set_at == now
   }
@@ -70,16 +73,14 @@ fn set(supervisor: Supervisor, edit tx: Tx, new: NewTarget) -> Created<Target> {
   claim never uses access.orders_by
   claim never uses access.early_expiries
 
-  // Reading the target that this replaces makes two of these take turns. So one that's held up past
-  // midnight starts again with the new time, and can't replace a later one from the day before.
-  _ = tx.one<Int>("select id from {access.targets()} order by id desc limit 1")
-
+  turn = turns.for_target(edit tx, arrival)
   (now, schedule) = (Clock.now(), plant.schedule())
   entry = Entry {
     days: new.days,
     set_at: now,
     day: schedule.day_at(now),
     shift: schedule.shift_at(now),
+    turn,
   }
 
   check_room(edit tx, supervisor, entry.day)
@@ -87,15 +88,17 @@ fn set(supervisor: Supervisor, edit tx: Tx, new: NewTarget) -> Created<Target> {
   Created(row.required(tx.find<Target>(all_targets(), id)))
 }
 
-pub data Entry { days: TargetDays, set_at: Moment, day: Date, shift: Shift }
+pub data Entry { days: TargetDays, set_at: Moment, day: Date, shift: Shift, turn: turns.Turn }
 
 // Returns the new target's id. The claims in main.stet say what every caller has to pass.
 fn save(edit tx: Tx, supervisor: Supervisor, entry: Entry) -> Int {
   row.required(tx.execute_one<Int>("""
-    insert into {access.targets_by(supervisor)} (days, setter_id, set_at, day, shift, shift_date)
+    insert into {access.targets_by(supervisor)}
+      (days, setter_id, set_at, day, shift, shift_date, run_id, arrival_ticks, arrived_by)
     values
       ({entry.days}, {supervisor.caller.id}, {entry.set_at}, {entry.day}, {entry.shift.name},
-        {entry.shift.date})
+        {entry.shift.date}, {entry.turn.run_id}, {entry.turn.arrival_ticks},
+        {entry.turn.arrived_by})
     returning id
     """))
 }

@@ -19,7 +19,7 @@ SETTINGS = {
     "MANAGER_NAME": "meg",
     "MANAGER_PASSWORD": PASSWORD,
     "PLANT_TIME_ZONE": "UTC",
-    "SHIFTS": "day=06:00,night=18:00",
+    "SHIFTS": f"day={(time.gmtime().tm_hour + 12) % 24:02}:00",  # An order that met a shift change would be refused.
 }
 
 
