@@ -34,7 +34,7 @@
 - A bad field gets its 400 before `held_up`, which comes before `day_full`.
 - A voided reading stays on the sheets with who voided it and why, and nothing is worked out from it. Voiding can't be undone, so enter the reading again.
 - An index uses a 30-minute settled volume, and the mixed liquor solids that were sampled nearest to it on the same day. Of two that are equally near, the later entry is used. If the nearest is zero, the index is refused, and doesn't move on to the next.
-- A day's figure for a flow or for solids is the mean of its readings, to two places, apart from the zeros that README.md says are left out. So a plant that wastes in batches should record the waste flow as a daily rate.
+- A day's figure for a flow or for solids is the mean of its readings, to two places, apart from the zeros that README.md says are left out.
 - The sludge age takes the plant as one aeration system, and doesn't count the solids in the clarifiers. On a day with no effluent solids reading, only the waste is counted, and the sheet says so.
 - The reason for an unknown age is `no_solids_left` if nothing was wasted and the effluent wasn't read. A mean waste flow under 0.005 m3/d rounds to zero, and so counts as nothing wasted.
 - Apart from the effluent solids, a missing reading is never taken for a zero: the age is unknown, and names what's missing. Waste solids aren't needed on a day whose waste flow is zero, nor the influent flow on a day with no reading of the effluent solids. If the figures show that no solids left, that's the reason given, even if the mixed liquor solids or the aeration volume are missing too.

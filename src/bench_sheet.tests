@@ -8,6 +8,11 @@ fn index_of(by: TestClient, settled: Reply) -> Reply {
   by.get("/readings/{settled.int_at("id")}/volume-index")
 }
 
+fn flow_and_age(by: TestClient, day: Str) -> Text {
+  sheet = by.get("/days/{day}")
+  "{sheet.json_at("figures.waste_flow")} {sheet.json_at("sludge_age.days")}"
+}
+
 test "an index uses the mixed liquor solids that were sampled nearest on the same day" {
   with_server(() => {
     meg = manager()
@@ -73,6 +78,23 @@ test "a day's sheet has its readings in order, and works from the means of those
     expect sheet.json_at("figures.waste_flow") == "66.67"
     expect sheet.json_at("sludge_age.days") == "13.6"
     expect sheet.int_at("volume_indexes.0.ml_per_g") == 120
+  })
+}
+
+test "a day's batches are recorded as one total, since waste flows are never added up" {
+  scene.on_monday((oli, sue) => {
+    for day in ["2027-01-17", "2027-01-18"] { scene.enter_all(oli, scene.usual_readings, day) }
+    _ = oli.post("/readings", `{"measure":"waste_flow","value":112.64}`)
+    expect flow_and_age(oli, "2027-01-18") == "112.64 10.0"
+
+    parts = ["10:00", "18:00"].map(time => enter(oli, "waste_flow", "56.32", "2027-01-17T{time}"))
+    expect flow_and_age(oli, "2027-01-17") == "56.32 18.2"
+    for part in parts {
+      expect void_reading(sue, part, "replaced by the total").status() == 200
+    }
+
+    _ = enter(sue, "waste_flow", "112.64", "2027-01-17T20:00")
+    expect flow_and_age(oli, "2027-01-17") == "112.64 10.0"
   })
 }
 
