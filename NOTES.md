@@ -1,7 +1,7 @@
 # Notes
 
 ## Open questions about the spec
-- **Should a batch run on past a shift change?** The ticket says that an order runs for its `hours`, which can be 12. SPEC.md says that no order is in force after the next shift change (rule 3), and the ticket doesn't mention that. So the shift change wins: with one at 14:00, an order at 13:00 for 2 hours is accepted and shows `hours` of 2, but expires at 14:00, and the next supervisor has to order the rest. The alternatives are to refuse such an order, or to change SPEC.md and let it run on.
+None.
 
 ## Rules that must always hold
 1. The sludge volume index is one settled volume over one solids reading, rounded to the nearest whole number, and a half always goes up. If the solids are zero, it's refused.
@@ -21,6 +21,7 @@
 15. A zero for mixed liquor solids or waste solids never lowers a figure.
 16. A new schedule never records an order as ending before a moment when it was shown in force.
 17. An order or a target never replaces one that reached the server after it, and a held-up order is never in force on the next shift.
+18. A batch ends at the shift change, even if it has hours left.
 
 ## Other rules
 - A day is a calendar day in the plant's time zone, so a night shift's readings can be on two days' sheets.
@@ -52,4 +53,8 @@
 - A new schedule or time zone leaves stored readings and targets in their days and shifts. It can end the order in force sooner, but never later, and leaves alone one that has expired. If the shift change that it gives the order has already passed, the order ends as the server starts, and no later start moves that. Going back to the old schedule doesn't undo that, so the supervisor has to issue the order again. The sheets show such an order with its earlier expiry, and with the one that it was issued with, as `first_expires_at`.
 - The schedule is in each copy's settings, so every copy is stopped before it changes. A start with a mistyped schedule may end the order in force, even if that start fails, and the supervisor then issues it again.
 - A manager can only change the accounts of those below them. One who's added by the `MANAGER_` settings is above everyone who has an account by then, and any manager who's added through the API.
+- A late entry is filed by the schedule and the zone that the server has when it's entered. The CSV gives every time in the present zone, even for a closed month.
+- A retry over a day after its first request counts as a new one, even for a batch.
+- Two accounts may have names that only look alike.
+- `GET /healthz` answers 200 even while the database is down.
 - Days and months before 1900 can't be asked for.

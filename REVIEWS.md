@@ -1,5 +1,7 @@
 # Reviews
 
+The three bugs below have been mended, and none of the questions is still open. The owner had zeros left out of the means of mixed liquor solids and waste solids, and settled the rest as built. NOTES.md and README.md have today's rules.
+
 ## 2027-01-07, at ef4589b
 The plant below is in America/Chicago, with shifts at 06:00, 14:00 and 22:00. What needed a set date or a slow database was tried on the tests' simulated clock and network, and the rest on the built server and Postgres.
 
