@@ -110,7 +110,7 @@ claim before targets.save(_, _, entry) inside db.change {
 // Whatever cuts an order short can't make it end in the past, when it may have been shown in force.
 claim never uses access.early_expiries except [orders.save_early_expiry, orders.all_orders]
 
-claim before orders.save_early_expiry(_, order, expires_at, _) {
+claim before orders.save_early_expiry(_, order, expires_at, _) inside orders.apply_schedule {
   last Clock.now() returned now and now <= expires_at < order.expires_at
 }
 

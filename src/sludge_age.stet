@@ -80,6 +80,9 @@ fn mean(of_day: [Reading], measure: Measure) -> Value? {
 
   var total: Amount = 0, count = 0, zeros = 0
   for reading in of_day {
+    // So the mean is still a Value without the zeros.
+    invariant 0 <= zeros <= count and 0 <= total.units <= (count - zeros) * 10_000_000_000
+
     if not reading.counts_as(measure) { continue }
     total += reading.value
     count += 1
@@ -131,24 +134,18 @@ pub proof fn a_zero_never_lowers_a_days_solids(
 ) {
   require zero.value == 0, earlier.size + later.size < Size.max_items()
 
-  claim if Figures.of(earlier + later, aeration_volume) returns without {
-    if Figures.of(earlier + [zero] + later, aeration_volume) returns with_zero {
-      (if without.mixed_liquor_solids is some(figure) { with_zero.mixed_liquor_solids == figure })
-        and (if without.waste_solids is some(figure) { with_zero.waste_solids == figure })
-    }
-  }
+  spec without = Figures.of(earlier + later, aeration_volume)
+  spec with_zero = Figures.of(earlier + [zero] + later, aeration_volume)
+  claim if without.mixed_liquor_solids is some(figure) { with_zero.mixed_liquor_solids == figure }
+  claim if without.waste_solids is some(figure) { with_zero.waste_solids == figure }
 
-  if Figures.of(earlier + later, aeration_volume) returns without {
-    if Figures.of(earlier + [zero] + later, aeration_volume) returns with_zero {
-      zero_leaves_the_mean(
-        earlier, zero, later, :mixed_liquor_solids, without.mixed_liquor_solids,
-        with_zero.mixed_liquor_solids,
-      )
-      zero_leaves_the_mean(
-        earlier, zero, later, :waste_solids, without.waste_solids, with_zero.waste_solids,
-      )
-    }
-  }
+  zero_leaves_the_mean(
+    earlier, zero, later, :mixed_liquor_solids, without.mixed_liquor_solids,
+    with_zero.mixed_liquor_solids,
+  )
+  zero_leaves_the_mean(
+    earlier, zero, later, :waste_solids, without.waste_solids, with_zero.waste_solids,
+  )
 }
 
 proof fn zero_leaves_the_mean(
