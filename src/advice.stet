@@ -190,6 +190,8 @@ pub proof fn sheet_bears_out_the_advice(figures: Figures, target: TargetDays, pu
   if Advice.of(figures, target) is :known(known) {
     more_wasting_lowers_the_age(figures, target, 2 * pumped.units, 2 * known.rate.units - 1, 2)
     more_wasting_lowers_the_age(figures, target, 2 * known.rate.units + 1, 2 * pumped.units, 2)
+
+    // Those were in half hundredths, and the sheet is in whole ones.
     finer_parts(figures, target, pumped.units, 1, 2)
     excess = excess_age(figures, target, pumped.units, 1)
     prove if pumped < known.rate { excess > 0 }
