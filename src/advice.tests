@@ -1,8 +1,7 @@
 import keys
 import server/scenarios { TestClient, kill, start, wait }
 import ./scene {
-  Sample, after_weekday_wasting, enter, hire, order_rate, set_target, void_reading, weekday,
-  with_server,
+  UsualDay, after_weekday_wasting, enter, hire, order_rate, set_target, void_reading, with_server,
 }
 
 with scenarios, keys.Keys, keys.KeyChecks = scene.database_keys()
@@ -43,22 +42,15 @@ test "the advice follows late entries and voidings" {
   })
 }
 
-// Returns a weekday's readings, with one of them changed or left out.
-fn weekday_with(measure: Str, value: Text?) -> List<Sample> {
-  var samples = weekday.filter(sample => sample.0 != measure)
-  if value is some(given) { samples.push((measure, given)) }
-  samples
-}
-
 test "the effluent counts as it does for an age" {
-  (samples, rate, reaches_target, counts_effluent) = each(
-    (weekday_with("effluent_solids", "100"), "0.00", true, true),
-    (weekday_with("effluent_solids", "120"), "0.00", false, true),
-    (weekday_with("effluent_solids", none), "125.00", true, false),
-    (weekday_with("influent_flow", "50"), "125.00", true, true),
+  (readings, rate, reaches_target, counts_effluent) = each(
+    (UsualDay { effluent_solids: 100 }, "0.00", true, true),
+    (UsualDay { effluent_solids: 120 }, "0.00", false, true),
+    (UsualDay { effluent_solids: none }, "125.00", true, false),
+    (UsualDay { influent_flow: 50 }, "125.00", true, true),
   )
   with_server(() => {
-    sue = after_weekday_wasting(samples)
+    sue = after_weekday_wasting(readings)
     _ = set_target(sue, "10")
     expect advice_for(sue)
       == "\{\"status\":\"known\",\"rate\":{rate},\"reaches_target\":{reaches_target},"
@@ -68,15 +60,14 @@ test "the effluent counts as it does for an age" {
 }
 
 test "advice that can't be given says why, and doesn't stop an order" {
-  (samples, volume, why) = each(
-    (weekday_with("waste_solids", none), "4000", `"missing_reading","missing":"waste_solids"`),
-    (weekday_with("waste_solids", "10"), "4000", `"waste_too_thin"`),
-    (weekday_with("waste_solids", "11"), "10000000", `"over_limit"`),
-    (weekday_with("mixed_liquor_solids", "0"), "4000", `"no_solids_held"`),
+  (readings, why) = each(
+    (UsualDay { waste_solids: none }, `"missing_reading","missing":"waste_solids"`),
+    (UsualDay { waste_solids: 10 }, `"waste_too_thin"`),
+    (UsualDay { waste_solids: 11, aeration_volume: 10_000_000 }, `"over_limit"`),
+    (UsualDay { mixed_liquor_solids: 0 }, `"no_solids_held"`),
   )
   with_server(() => {
-    sue = after_weekday_wasting(samples)
-    _ = enter(sue, "aeration_volume", volume, "2027-01-01T09:00")
+    sue = after_weekday_wasting(readings)
     _ = set_target(sue, "10")
     expect sue.get("/wasting-advice").status() == 200
     expect advice_for(sue) == "\{\"status\":\"unknown\",\"reason\":{why}\}"

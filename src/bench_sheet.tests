@@ -1,6 +1,8 @@
 import keys
 import server/scenarios { Reply, TestClient }
-import ./scene { enter, enter_settled, enter_usual_day, hire, manager, void_reading, with_server }
+import ./scene {
+  UsualDay, enter, enter_settled, enter_usual_day, hire, manager, void_reading, with_server,
+}
 
 with scenarios, keys.Keys, keys.KeyChecks = scene.database_keys()
 
@@ -70,20 +72,23 @@ test "a day's sheet has its readings in order, and works from the means of those
     expect meg.get("/days/2027-02-28").json_at("sludge_age.days") == "10.0"
 
     _ = enter(meg, "waste_flow", "0", "2027-02-28T00:00")
-    _ = enter(meg, "waste_flow", "100", "2027-02-28T23:59")
+    _ = enter(meg, "waste_flow", "87.36", "2027-02-28T23:59")
     _ = void_reading(meg, enter(meg, "waste_flow", "9999", "2027-02-28T12:00"))
     _ = enter(meg, "waste_flow", "9999", "2027-03-01T00:00")
     sheet = meg.get("/days/2027-02-28")
     expect sheet.int_at("readings.size") == 10 and sheet.json_at("readings.0.value") == "0.00"
     expect sheet.json_at("figures.waste_flow") == "66.67"
-    expect sheet.json_at("sludge_age.days") == "13.6"
+    expect sheet.json_at("sludge_age.days") == "15.8"
     expect sheet.int_at("volume_indexes.0.ml_per_g") == 120
   })
 }
 
 test "a day's batches are recorded as one total, since waste flows are never added up" {
   scene.on_monday((oli, sue) => {
-    for day in ["2027-01-17", "2027-01-18"] { scene.enter_all(oli, scene.usual_readings, day) }
+    for day in ["2027-01-17", "2027-01-18"] {
+      enter_usual_day(oli, day, UsualDay { waste_flow: none })
+    }
+
     _ = oli.post("/readings", `{"measure":"waste_flow","value":112.64}`)
     expect flow_and_age(oli, "2027-01-18") == "112.64 10.0"
 
@@ -102,14 +107,8 @@ test "the sludge age is unknown on a day when no solids left" {
   with_server(() => {
     meg = manager()
     enter_usual_day(meg, "2027-02-27")
-    for (measure, value) in [
-      ("mixed_liquor_solids", "2500"),
-      ("waste_solids", "8000"),
-      ("waste_flow", "0"),
-    ] {
-      _ = enter(meg, measure, value, "2027-02-28T08:00")
-    }
-
+    idle = UsualDay { ..scene.without_effluent, aeration_volume: none, waste_flow: 0 }
+    enter_usual_day(meg, "2027-02-28", idle)
     expect meg.get("/days/2027-02-28").json_at("sludge_age")
       == `{"status":"unknown","reason":"no_solids_left"}`
   })

@@ -4,8 +4,8 @@ import server/scenarios { Reply, TestClient, anonymous, move_clock, start }
 import ./measures { Measure, Value }
 import ./plant_model { moment }
 import ./scene {
-  enter, enter_settled, enter_usual_day, hire, manager, order_batch, order_rate, try_add_account,
-  signed_in, set_clock, set_target, void_reading, with_server,
+  UsualDay, enter, enter_settled, enter_usual_day, hire, manager, order_batch, order_rate,
+  signed_in, set_clock, set_target, void_reading, with_server, without_effluent,
 }
 
 with scenarios, keys.Keys, keys.KeyChecks = scene.database_keys()
@@ -71,14 +71,7 @@ test "an age says so if it leaves out the effluent" {
   with_server(() => {
     meg = manager()
     enter_usual_day(meg, "2027-02-27")
-    for (measure, value) in [
-      ("mixed_liquor_solids", "2500"),
-      ("waste_solids", "8000"),
-      ("waste_flow", "100"),
-    ] {
-      _ = enter(meg, measure, value, "2027-02-28T08:00")
-    }
-
+    enter_usual_day(meg, "2027-02-28", UsualDay { ..without_effluent, aeration_volume: none })
     age = lines_of(meg, "2027-02", "sludge_age")[27]
     expect age.value == "12.5"
     expect age.note
@@ -199,16 +192,7 @@ test "each day's age is followed by its week's, whose note has its dates and the
 test "a week's line counts last month's days, and says what left and whether the effluent was read" {
   with_server(() => {
     meg = manager()
-    scene.enter_all(
-      meg,
-      [
-        ("aeration_volume", "4000"),
-        ("mixed_liquor_solids", "2500"),
-        ("waste_solids", "8000"),
-        ("waste_flow", "100"),
-      ],
-      "2027-01-26",
-    )
+    enter_usual_day(meg, "2027-01-26", without_effluent)
     _ = enter(meg, "waste_flow", "0", "2027-02-02T08:00")
     ages = lines_of(meg, "2027-02", "week_sludge_age").map(line => "{line.value}: {line.note}")
     effluent = "Effluent solids weren't read, and aren't counted."

@@ -583,7 +583,7 @@ test "a batch runs on into the next month, and is only on the sheet of its issue
 
 test "the advice and a batch's suggested rate are for a whole day" {
   on_monday((oli, sue) => {
-    scene.enter_all(oli, scene.usual_readings, "2027-01-18")
+    scene.enter_usual_day(oli, "2027-01-18", scene.UsualDay { waste_flow: none })
     _ = set_target(sue, "10")
     batch = order_batch(sue, "1351.68", "2")
     expect batch.json_at("rate") == "1351.68"

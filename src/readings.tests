@@ -237,15 +237,7 @@ test "an operator who types last year's date can't change that sheet, and a supe
   with_server(() => {
     set_clock("2027-01-15T10:00:00")
     (meg, oli, sue) = (manager(), hire("oli", "operator"), hire("sue", "supervisor"))
-    for (measure, value) in [
-      ("aeration_volume", "4000"),
-      ("mixed_liquor_solids", "2500"),
-      ("waste_flow", "100"),
-      ("waste_solids", "8000"),
-    ] {
-      expect enter(meg, measure, value, "2026-01-15T08:00").status() == 201
-    }
-
+    scene.enter_usual_day(meg, "2026-01-15", scene.without_effluent)
     expect meg.get("/days/2026-01-15").json_at("sludge_age.days") == "12.5"
     filed = meg.get("/sheets/2026-01").body
     refused = enter(oli, "waste_flow", "300", "2026-01-15T09:00")

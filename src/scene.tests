@@ -10,6 +10,7 @@ import server/scenarios { Reply, TestClient, anonymous, as_user, move_clock, set
 import server/test_db
 import ./database
 import ./main
+import ./measures { Value }
 import ./plant_model
 
 pub const usual_zone: Text = "PLANT_TIME_ZONE=America/Chicago"
@@ -79,55 +80,60 @@ pub fn enter_settled(by: TestClient, minutes: Int, value: Int, at: Str) -> Reply
   by.post("/readings", body.put("taken_at", "{at}:00-06:00").finish())
 }
 
-// These give an index of 120 and a sludge age of 10 days.
-pub fn enter_usual_day(by: TestClient, day: Str) {
-  expect enter_settled(by, 30, 300, "{day}T08:00").status() == 201
+// Enters a reading that was taken at 08:00 on `day`, and expects it to be accepted.
+pub fn enter_on(by: TestClient, day: Str, measure: Str, value: Value) {
+  expect enter(by, measure, "{value}", "{day}T08:00").status() == 201
+}
+
+// One day's readings, which give an index of 120 and a sludge age of 10 days. A test names just
+// those that it changes, and none leaves one out.
+pub data UsualDay {
+  settled_volume: Int? = 300,
+  aeration_volume: Value? = 4_000,
+  mixed_liquor_solids: Value? = 2_500,
+  waste_solids: Value? = 8_000,
+  effluent_solids: Value? = 10,
+  influent_flow: Value? = 10_000,
+  waste_flow: Value? = 112.64,
+}
+
+// These give a sludge age of 12.5 days.
+pub const without_effluent = UsualDay {
+  effluent_solids: none,
+  influent_flow: none,
+  waste_flow: 100,
+}
+
+pub fn enter_usual_day(by: TestClient, day: Str, readings: UsualDay = UsualDay {}) {
+  if readings.settled_volume is some(volume) {
+    expect enter_settled(by, 30, volume, "{day}T08:00").status() == 201
+  }
+
   for (measure, value) in [
-    ("aeration_volume", "4000"),
-    ("mixed_liquor_solids", "2500"),
-    ("waste_solids", "8000"),
-    ("effluent_solids", "10"),
-    ("influent_flow", "20100"),
-    ("waste_flow", "100"),
+    ("aeration_volume", readings.aeration_volume),
+    ("mixed_liquor_solids", readings.mixed_liquor_solids),
+    ("waste_solids", readings.waste_solids),
+    ("effluent_solids", readings.effluent_solids),
+    ("influent_flow", readings.influent_flow),
+    ("waste_flow", readings.waste_flow),
   ] {
-    expect enter(by, measure, value, "{day}T08:00").status() == 201
+    enter_on(by, day, measure, value else continue)
   }
 }
 
-// A reading's measure and value, such as ("waste_flow", "140").
-pub type Sample = (Text, Text)
-
-pub const weekday: List<Sample> = [
-  ("mixed_liquor_solids", "2500"),
-  ("waste_solids", "8000"),
-  ("effluent_solids", "10"),
-  ("influent_flow", "10000"),
-  ("waste_flow", "140"),
-]
-
-// With a waste flow of 112.64, these give a sludge age of 10 days.
-pub const usual_readings: List<Sample> = [
-  ("aeration_volume", "4000"),
-  ("mixed_liquor_solids", "2500"),
-  ("waste_solids", "8000"),
-  ("effluent_solids", "10"),
-  ("influent_flow", "10000"),
-]
-
-pub fn enter_all(by: TestClient, samples: [Sample], day: Str) {
-  for (measure, value) in samples {
-    expect enter(by, measure, value, "{day}T08:00").status() == 201
-  }
-}
-
-// Moves the clock to 10:00 on Sunday 2027-01-17, at a plant that wastes only on weekdays. Returns
-// the supervisor who entered the readings.
-pub fn after_weekday_wasting(each_weekday: [Sample] = weekday) -> TestClient {
+// Moves the clock to 10:00 on Sunday 2027-01-17, at a plant that wastes 140 m3/d on weekdays and
+// nothing at the weekend. Its aeration volume was read once, on the 1st. Returns the supervisor who
+// entered the readings.
+pub fn after_weekday_wasting(readings: UsualDay = UsualDay {}) -> TestClient {
   set_clock("2027-01-17T10:00:00")
   sue = hire("sue", "supervisor")
-  enter_all(sue, [("aeration_volume", "4000")], "2027-01-01")
-  for day in 11..=15 { enter_all(sue, each_weekday, "2027-01-{day}") }
-  for day in 16..=17 { enter_all(sue, [("waste_flow", "0")], "2027-01-{day}") }
+  if readings.aeration_volume is some(volume) {
+    enter_on(sue, "2027-01-01", "aeration_volume", volume)
+  }
+
+  weekday = UsualDay { ..readings, aeration_volume: none, waste_flow: 140 }
+  for day in 11..=15 { enter_usual_day(sue, "2027-01-{day}", weekday) }
+  for day in 16..=17 { enter_on(sue, "2027-01-{day}", "waste_flow", 0) }
   sue
 }
 

@@ -1,8 +1,8 @@
 import keys
 import server/scenarios
 import ./scene {
-  after_weekday_wasting, enter, enter_all, hire, manager, on_monday, set_clock, set_target,
-  usual_readings, void_reading, with_server,
+  UsualDay, after_weekday_wasting, enter, enter_on, enter_usual_day, manager, on_monday, set_clock,
+  set_target, void_reading, with_server, without_effluent,
 }
 
 with scenarios, keys.Keys, keys.KeyChecks = scene.database_keys()
@@ -46,17 +46,8 @@ test "a day that's read twice counts once in its week, which follows late entrie
 
 test "a weekend's waste solids of zero change neither the week's age nor the advice" {
   with_server(() => {
-    set_clock("2027-01-17T10:00:00")
-    sue = hire("sue", "supervisor")
-    for day in 11..=15 {
-      enter_all(sue, usual_readings, "2027-01-{day}")
-      enter_all(sue, [("waste_flow", "140")], "2027-01-{day}")
-    }
-
-    for day in 16..=17 {
-      enter_all(sue, [("waste_flow", "0"), ("waste_solids", "0")], "2027-01-{day}")
-    }
-
+    sue = after_weekday_wasting()
+    for day in 16..=17 { enter_on(sue, "2027-01-{day}", "waste_solids", 0) }
     _ = set_target(sue, "10")
     shown = sue.get("/wasting-advice")
     expect shown.json_at("week.figures.waste_solids") == "8000.00"
@@ -74,8 +65,8 @@ test "a weekend's waste solids of zero change neither the week's age nor the adv
 
 test "solids of zero stay on the sheet and refuse an index, but only count if there are no others" {
   on_monday((oli, sue) => {
-    added = usual_readings.map(((measure, value)) => enter(oli, measure, value, "2027-01-18T08:00"))
-    enter_all(oli, [("waste_flow", "112.64")], "2027-01-18")
+    enter_usual_day(oli, "2027-01-18", UsualDay { settled_volume: none, mixed_liquor_solids: none })
+    solids = enter(oli, "mixed_liquor_solids", "2500", "2027-01-18T08:00")
     _ = set_target(sue, "10")
     _ = enter(oli, "mixed_liquor_solids", "0", "2027-01-18T09:00")
     _ = enter(oli, "waste_solids", "0", "2027-01-18T09:00")
@@ -88,7 +79,7 @@ test "solids of zero stay on the sheet and refuse an index, but only count if th
     expect sheet.int_at("readings.size") == 9
     expect manager().get("/sheets/2027-01").body.count(",0.00,mg/L,") == 2
 
-    expect void_reading(oli, added[1]).json_at("value") == "2500.00"
+    expect void_reading(oli, solids).json_at("value") == "2500.00"
     expect oli.get("/days/2027-01-18").json_at("figures.mixed_liquor_solids") == "0.00"
     shown = oli.get("/wasting-advice")
     expect shown.json_at("week.figures.mixed_liquor_solids") == "0.00"
@@ -101,14 +92,9 @@ test "if no solids left on any of its days, none left in the week" {
   with_server(() => {
     set_clock("2027-01-17T10:00:00")
     meg = manager()
-    enter_all(meg, [("aeration_volume", "4000")], "2027-01-01")
-    for day in 11..=17 {
-      (flow, solids) = if day == 11 { ("100", "0") } else { ("0", "8000") }
-      enter_all(
-        meg,
-        [("mixed_liquor_solids", "2500"), ("waste_flow", flow), ("waste_solids", solids)],
-        "2027-01-{day}",
-      )
+    enter_usual_day(meg, "2027-01-11", UsualDay { ..without_effluent, waste_solids: 0 })
+    for day in 12..=17 {
+      enter_usual_day(meg, "2027-01-{day}", UsualDay { ..without_effluent, waste_flow: 0 })
     }
 
     trend = meg.get("/trend?days=7")
