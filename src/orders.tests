@@ -2,16 +2,14 @@ import keys
 import sql
 import tasks
 import zone
-import server/scenarios { Reply, TestClient, kill, move_clock, set_peer, start, wait }
+import server/scenarios { Reply, TestClient, kill, move_clock, start, wait }
 import ./plant_model { moment }
 import ./scene {
-  account_path, after_weekday_wasting, breaks_rule, enter, hire, is_held_up, manager, on_monday,
-  order_batch, order_rate, run_sql, set_clock, set_target, void_reading, while_held, with_server,
+  account_path, after_weekday_wasting, breaks_rule, current, enter, hire, manager, on_monday,
+  order_batch, order_rate, run_sql, set_clock, set_target, void_reading, with_server,
 }
 
 with scenarios, keys.Keys, keys.KeyChecks = scene.database_keys()
-
-fn current(by: TestClient) -> Reply { by.get("/wasting-orders/current") }
 
 test "an order is in force from its issue until the shift changes, even across a restart" {
   with_server(() => {
@@ -119,98 +117,6 @@ test "however the clock jumps, an order that has been replaced is never shown ag
     sheet = meg.get("/days/2027-03-01")
     for i, order in issued { expect sheet.json_at("wasting_orders.{i}") == order.body }
   })
-}
-
-test "an order that's held up past a shift change is refused, whether or not another was issued" {
-  sam_orders = each(true, false)
-  on_monday((oli, sue) => {
-    sam = hire("sam", "supervisor")
-    var issued = List<Text>()
-    set_clock("2027-01-18T13:59:59")
-    held = while_held(
-      3s,
-      () => order_rate(sue, 1_200),
-      () => {
-        wait(2s)
-        if sam_orders { issued.push(order_rate(sam, 0).body) }
-      },
-    )
-
-    expect is_held_up(held)
-    expect current(oli).json_at("in_force") == (issued.first() else "null")
-    expect oli.get("/days/2027-01-18").json_at("wasting_orders") == "[{issued.join(",")}]"
-  })
-}
-
-test "a mistaken order that's held up doesn't replace its correction, and a lone one is issued" {
-  on_monday((oli, sue) => {
-    mistake = while_held(
-      1.5s,
-      () => order_rate(sue, 12_000),
-      () => {
-        wait(1s)
-        expect order_rate(sue, 120).status() == 201
-      },
-    )
-
-    expect is_held_up(mistake) and current(oli).json_at("in_force.rate") == "120.00"
-    expect oli.get("/days/2027-01-18").int_at("wasting_orders.size") == 1
-
-    alone = while_held(1.5s, () => order_rate(sue, 130), () => {})
-    expect alone.status() == 201 and current(oli).json_at("in_force") == alone.body
-  })
-}
-
-// Each of a first order's statements takes `delay`, and the shift changes halfway through one of
-// them, as a second order is sent. Returns how long after the change each got its reply.
-fn hold_up_order(delay: Duration, statement: Int) -> List<Duration> {
-  (change, head_start) = (moment("2027-03-01T12:00:00Z"), statement * delay + delay / 2)
-  var answered = List<Duration>()
-  with_server(() => {
-    (sue, sam) = (hire("sue", "supervisor"), hire("sam", "supervisor"))
-    move_clock(change - head_start - Clock.now())
-    set_peer("sql", :slow(delay))
-    replies = tasks.map_index(2, i => {
-      if i == 0 { return (order_rate(sue, 100), Clock.now() - change) }
-      wait(head_start + 1ms)
-      set_peer("sql", :ok)
-      (order_rate(sam, 120), Clock.now() - change)
-    })
-
-    answered = replies.map(reply => reply.1)
-    (first, second) = (replies[0].0, replies[1].0)
-    expect second.status() == 201 and current(sam).json_at("in_force") == second.body
-    on_sheet = sam.get("/days/2027-03-01").json_at("wasting_orders")
-    if first.status() == 201 {
-      expect moment(first.text_at("expires_at")) == change
-      expect on_sheet == "[{first.body},{second.body}]"
-    } else {
-      expect is_held_up(first) and on_sheet == "[{second.body}]"
-    }
-  })
-
-  answered
-}
-
-// This fails if orders don't take turns. It can't go on to the last statement, because a request
-// is stopped after 30 s.
-test "an order that's held up while the next shift's is issued doesn't replace it" {
-  set_time_limit(2m)
-  answered = hold_up_order(1s, each(0..24))
-
-  // The second has to be saved while the first is still held, or the test catches nothing.
-  expect answered[1] < 500ms < answered[0]
-}
-
-// With this shorter delay, the two orders run side by side.
-test "an order that's held up at the end of a shift doesn't replace the next shift's" {
-  set_time_limit(2m)
-  last = 34
-  statement = each(0..=last)
-  answered = hold_up_order(250ms, statement)
-
-  // If an order comes to send more statements, raise `last`, so that its commit is still reached.
-  if statement == last { expect answered[0] < 0s }
 }
 
 // This is quicker than issuing them.

@@ -4,9 +4,8 @@
 import json
 import keys { FakeKeys }
 import sql
-import tasks
 import server/db { Schema }
-import server/scenarios { Reply, TestClient, anonymous, as_user, move_clock, set_peer, wait }
+import server/scenarios { Reply, TestClient, anonymous, as_user, move_clock }
 import server/test_db
 import ./database
 import ./main
@@ -164,26 +163,21 @@ pub fn order_batch(by: TestClient, rate: Str, hours: Str) -> Reply {
   by.post("/wasting-orders", "\{\"rate\":{rate},\"hours\":{hours}\}")
 }
 
+pub fn current(by: TestClient) -> Reply { by.get("/wasting-orders/current") }
+
 pub fn set_target(by: TestClient, days: Str) -> Reply {
   by.post("/target-age", "\{\"days\":{days}\}")
 }
 
-// Delays the first message that `held` sends to the database, and meanwhile runs `other`.
-pub fn while_held(delay: Duration, held: concurrent fn() -> Reply, other: fn()) -> Reply {
-  set_peer("sql", :slow(delay))
-  (_, reply) = tasks.all(() => {
-    wait(50ms)
-    set_peer("sql", :ok)
-    other()
-  }, held)
+// Returns the targets of the days up to `last`, with a dash for a day that has none.
+pub fn targets_shown(by: TestClient, days: Int, last: Str) -> Text {
+  trend = json.parse(by.get("/trend?days={days}&to={last}").body)
+  var targets = List<Text>()
+  for day in trend.at("days").items() {
+    targets.push(day.at("target_days").opt_float().map(target => "{target}") else "-")
+  }
 
-  reply
-}
-
-pub fn is_held_up(reply: Reply) -> Bool {
-  reply.status() == 409
-    and reply.text_at("error") == "held_up"
-    and reply.text_at("message").contains("Check what stands before you resend it.")
+  targets.join(" ")
 }
 
 // Sends a statement straight to the database, as another program might.

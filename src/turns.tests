@@ -1,11 +1,32 @@
-// Races orders, or targets, whose messages to the database are held up.
+// Every test of an order or a target whose messages to the database are held up.
 import keys
 import tasks
 import server/scenarios { Reply, TestClient, move_clock, set_peer, start, wait }
 import server/test_db
-import ./scene { is_held_up, on_monday, order_rate, set_clock, set_target, while_held }
+import ./plant_model { moment }
+import ./scene {
+  current, hire, manager, on_monday, order_rate, set_clock, set_target, targets_shown, with_server,
+}
 
 with scenarios, keys.Keys, keys.KeyChecks = scene.database_keys()
+
+// Delays the first message that `held` sends to the database, and meanwhile runs `other`.
+fn while_held(delay: Duration, held: concurrent fn() -> Reply, other: fn()) -> Reply {
+  set_peer("sql", :slow(delay))
+  (_, reply) = tasks.all(() => {
+    wait(50ms)
+    set_peer("sql", :ok)
+    other()
+  }, held)
+
+  reply
+}
+
+fn is_held_up(reply: Reply) -> Bool {
+  reply.status() == 409
+    and reply.text_at("error") == "held_up"
+    and reply.text_at("message").contains("Check what stands before you resend it.")
+}
 
 type Sent = order | target
 
@@ -23,118 +44,40 @@ fn Sent.expect_saved(self, by: TestClient, values: [Int]) {
   expect rows.filter_map(row => (try row[0]).to_int()) == values
   last = values.last() else return
   if self == :order {
-    expect by.get("/wasting-orders/current").json_at("in_force.rate") == "{last}.00"
+    expect current(by).json_at("in_force.rate") == "{last}.00"
   } else {
     expect by.get("/wasting-advice").json_at("target_days") == "{last}.0"
+    expect targets_shown(by, 1, "2027-01-18") == "{last}"
   }
 }
 
-// Starts a second copy of the server, on a machine whose clock is wrong by `error`.
-fn start_spare(error: Duration) {
-  spare = scenarios.host("spare")
-  spare.move_clock(error)
-  url = test_db.url.replace("127.0.0.1", scenarios.main_host().address())
-  spare.start_service(
-    "HOST=0.0.0.0 HOSTS=spare PORT=8090 DATABASE_URL={url} {scene.usual_zone} {scene.usual_shifts}"
-  )
-}
+// One copy of the server.
 
-// A quick order takes under 100 ms, so `held_after` can pick any of its messages.
-type ShortMs = Int where 0 <= it <= 100
-type LongMs = Int where 0 <= it <= 4_000
-
-data Sending {
-  held_after: ShortMs,
-  held_for: LongMs,
-  has_key: Bool,
-  clock_back: LongMs,
-  is_to_spare: Bool,
-}
-
-type Sendings = List<Sending> where 2 <= it.size <= 4
-
-// Sends the values 1, 2 and so on, 300 ms apart. `terminal` is called just before each is sent.
-// Expects those that are accepted to be saved in that order, and the rest to be refused as held up.
-fn Sent.race(
-  self,
-  by: TestClient,
-  sendings: Sendings,
-  terminal: concurrent fn(Sending) -> TestClient,
-) -> List<Reply> {
-  replies = tasks.map_index(sendings.size, i => {
-    sending = sendings[i]
-    wait(i * 300ms)
-    var client = terminal(sending)
-    if sending.has_key { client = client.with_header("idempotency-key", "k{i}") }
-    (_, reply) = tasks.all(
+test "a mistake that's held up doesn't replace its correction, and one that's alone is saved" {
+  sent = each(Sent.all)
+  on_monday((oli, sue) => {
+    mistake = while_held(
+      1.5s,
+      () => sent.send(sue, 1),
       () => {
-        wait(sending.held_after * 1ms)
-        set_peer("sql", :slow(sending.held_for * 1ms), optional: true)
-        wait(10ms)
-        set_peer("sql", :ok, optional: true)
+        wait(1s)
+        expect sent.send(sue, 10).status() == 201
       },
-      () => @send(client, i + 1),
     )
-    reply
-  })
 
-  var accepted = List<Int>()
-  for i, reply in replies {
-    if reply.status() == 201 { accepted.push(i + 1) } else { expect is_held_up(reply) }
-  }
-
-  set_clock("2027-01-18T11:00:00")
-  @expect_saved(by, accepted)
-  replies
-}
-
-test "whatever is held up, and however the clock is set back, the last to arrive stands" (
-  sent: Sent,
-  sendings: Sendings,
-) {
-  set_time_limit(2m)
-  on_monday((_, sue) => {
-    replies = sent.race(sue, sendings, sending => {
-      move_clock(sending.clock_back * -1ms)
-      sue
-    })
-
-    expect replies[replies.size - 1].status() == 201
-  })
-}
-
-type ClockErrorMs = Int where -5_000 <= it <= 5_000
-
-test "of two copies whose clocks differ, neither saves what arrived before the other's" (
-  sent: Sent,
-  sendings: Sendings,
-  error: ClockErrorMs,
-) {
-  set_time_limit(2m)
-  on_monday((_, sue) => {
-    start_spare(error * 1ms)
-    replies = sent.race(sue, sendings, sending => if sending.is_to_spare {
-      sue.with_host("spare")
-    } else {
-      sue
-    })
-
-    expect replies.any(reply => reply.status() == 201)
-  })
-}
-
-test "a correction at another copy stands, whichever of the two is held up" {
-  (sent, error) = (each(Sent.all), each(-2m, 0s, 2m))
-  on_monday((_, sue) => {
-    start_spare(error)
-    spare = sue.with_host("spare")
-    mistake = while_held(1.5s, () => sent.send(sue, 1), () => { _ = sent.send(spare, 2) })
     expect is_held_up(mistake)
-    _ = while_held(1.5s, () => sent.send(sue, 3), () => {})
-    move_clock(-10m)
-    _ = sent.send(spare, 4)
-    set_clock("2027-01-18T11:00:00")
-    sent.expect_saved(sue, [2, 3, 4])
+    sent.expect_saved(oli, [10])
+    sheet = manager().get("/sheets/2027-01").body
+    if sent == :order {
+      expect oli.get("/days/2027-01-18").int_at("wasting_orders.size") == 1
+    } else {
+      expect sheet.count("target_sludge_age") == 1 and sheet.contains("target_sludge_age,,,10.0,")
+    }
+
+    alone = while_held(1.5s, () => sent.send(sue, 12), () => {})
+    expect alone.status() == 201
+    sent.expect_saved(oli, [10, 12])
+    if sent == :order { expect current(oli).json_at("in_force") == alone.body }
   })
 }
 
@@ -160,5 +103,208 @@ test "of two that are both held up, the earlier is accepted too if it's saved fi
       },
     )
     sent.expect_saved(sue, [1, 2])
+  })
+}
+
+// A quick order takes under 100 ms, so `held_after` can pick any of its messages.
+type ShortMs = Int where 0 <= it <= 100
+type LongMs = Int where 0 <= it <= 4_000
+
+data Racer {
+  held_after: ShortMs,
+  held_for: LongMs,
+  has_key: Bool,
+  clock_back: LongMs,
+  is_to_spare: Bool,
+}
+
+type Racers = List<Racer> where 2 <= it.size <= 4
+
+// Sends the values 1, 2 and so on, 300 ms apart. `terminal` is called just before each is sent.
+// Expects those that are accepted to be saved in that order, and the rest to be refused as held up.
+fn Sent.race(
+  self,
+  by: TestClient,
+  racers: Racers,
+  terminal: concurrent fn(Racer) -> TestClient,
+) -> List<Reply> {
+  replies = tasks.map_index(racers.size, i => {
+    racer = racers[i]
+    wait(i * 300ms)
+    var client = terminal(racer)
+    if racer.has_key { client = client.with_header("idempotency-key", "k{i}") }
+    (_, reply) = tasks.all(
+      () => {
+        wait(racer.held_after * 1ms)
+        set_peer("sql", :slow(racer.held_for * 1ms), optional: true)
+        wait(10ms)
+        set_peer("sql", :ok, optional: true)
+      },
+      () => @send(client, i + 1),
+    )
+    reply
+  })
+
+  var accepted = List<Int>()
+  for i, reply in replies {
+    if reply.status() == 201 { accepted.push(i + 1) } else { expect is_held_up(reply) }
+  }
+
+  set_clock("2027-01-18T11:00:00")
+  @expect_saved(by, accepted)
+  replies
+}
+
+test "whatever is held up, and however the clock is set back, the last to arrive stands" (
+  sent: Sent,
+  racers: Racers,
+) {
+  set_time_limit(2m)
+  on_monday((_, sue) => {
+    replies = sent.race(sue, racers, racer => {
+      move_clock(racer.clock_back * -1ms)
+      sue
+    })
+
+    expect replies[replies.size - 1].status() == 201
+  })
+}
+
+// Two copies of the server.
+
+// Starts a second copy of the server, on a machine whose clock is wrong by `error`.
+fn start_spare(error: Duration) {
+  spare = scenarios.host("spare")
+  spare.move_clock(error)
+  url = test_db.url.replace("127.0.0.1", scenarios.main_host().address())
+  spare.start_service(
+    "HOST=0.0.0.0 HOSTS=spare PORT=8090 DATABASE_URL={url} {scene.usual_zone} {scene.usual_shifts}"
+  )
+}
+
+type ClockErrorMs = Int where -5_000 <= it <= 5_000
+
+test "of two copies whose clocks differ, neither saves what arrived before the other's" (
+  sent: Sent,
+  racers: Racers,
+  error: ClockErrorMs,
+) {
+  set_time_limit(2m)
+  on_monday((_, sue) => {
+    start_spare(error * 1ms)
+    replies =
+      sent.race(sue, racers, racer => if racer.is_to_spare { sue.with_host("spare") } else { sue })
+
+    expect replies.any(reply => reply.status() == 201)
+  })
+}
+
+test "a correction at another copy stands, whichever of the two is held up" {
+  (sent, error) = (each(Sent.all), each(-2m, 0s, 2m))
+  on_monday((_, sue) => {
+    start_spare(error)
+    spare = sue.with_host("spare")
+    mistake = while_held(1.5s, () => sent.send(sue, 1), () => { _ = sent.send(spare, 2) })
+    expect is_held_up(mistake)
+    _ = while_held(1.5s, () => sent.send(sue, 3), () => {})
+    move_clock(-10m)
+    _ = sent.send(spare, 4)
+    set_clock("2027-01-18T11:00:00")
+    sent.expect_saved(sue, [2, 3, 4])
+  })
+}
+
+// The end of a shift or a day.
+
+test "an order that's held up past a shift change is refused, whether or not another was issued" {
+  sam_orders = each(true, false)
+  on_monday((oli, sue) => {
+    sam = hire("sam", "supervisor")
+    var issued = List<Text>()
+    set_clock("2027-01-18T13:59:59")
+    held = while_held(
+      3s,
+      () => order_rate(sue, 1_200),
+      () => {
+        wait(2s)
+        if sam_orders { issued.push(order_rate(sam, 0).body) }
+      },
+    )
+
+    expect is_held_up(held)
+    expect current(oli).json_at("in_force") == (issued.first() else "null")
+    expect oli.get("/days/2027-01-18").json_at("wasting_orders") == "[{issued.join(",")}]"
+  })
+}
+
+// Each of a first order's statements takes `delay`, and the shift changes halfway through one of
+// them, as a second order is sent. Returns how long after the change each got its reply.
+fn hold_up_order(delay: Duration, statement: Int) -> List<Duration> {
+  (change, head_start) = (moment("2027-03-01T12:00:00Z"), statement * delay + delay / 2)
+  var answered = List<Duration>()
+  with_server(() => {
+    (sue, sam) = (hire("sue", "supervisor"), hire("sam", "supervisor"))
+    move_clock(change - head_start - Clock.now())
+    set_peer("sql", :slow(delay))
+    replies = tasks.map_index(2, i => {
+      if i == 0 { return (order_rate(sue, 100), Clock.now() - change) }
+      wait(head_start + 1ms)
+      set_peer("sql", :ok)
+      (order_rate(sam, 120), Clock.now() - change)
+    })
+
+    answered = replies.map(reply => reply.1)
+    (first, second) = (replies[0].0, replies[1].0)
+    expect second.status() == 201 and current(sam).json_at("in_force") == second.body
+    on_sheet = sam.get("/days/2027-03-01").json_at("wasting_orders")
+    if first.status() == 201 {
+      expect moment(first.text_at("expires_at")) == change
+      expect on_sheet == "[{first.body},{second.body}]"
+    } else {
+      expect is_held_up(first) and on_sheet == "[{second.body}]"
+    }
+  })
+
+  answered
+}
+
+// This fails if orders don't take turns. It can't go on to the last statement, because a request
+// is stopped after 30 s.
+test "an order that's still held when the next shift's has been saved doesn't replace it" {
+  set_time_limit(2m)
+  answered = hold_up_order(1s, each(0..24))
+
+  // The second has to be saved while the first is still held, or the test catches nothing.
+  expect answered[1] < 500ms < answered[0]
+}
+
+// With this shorter delay, the change can come during any of the first order's statements.
+test "a slow order that runs side by side with the next shift's doesn't replace it" {
+  set_time_limit(2m)
+  last = 34
+  statement = each(0..=last)
+  answered = hold_up_order(250ms, statement)
+
+  // If an order comes to send more statements, raise `last`, so that its commit is still reached.
+  if statement == last { expect answered[0] < 0s }
+}
+
+// Each of the first target's statements takes a second, and the day ends during each in turn.
+test "a target that's held up at midnight doesn't replace one that was set after it" {
+  head_start = each(0..6) * 1s + 500ms
+  with_server(() => {
+    move_clock(moment("2027-03-02T05:00:00Z") - Clock.now())
+    (sue, sam) = (hire("sue", "supervisor"), hire("sam", "supervisor"))
+    move_clock(moment("2027-03-02T06:00:00Z") - head_start - Clock.now())
+    set_peer("sql", :slow(1s))
+    replies = tasks.map_index(2, i => {
+      if i == 0 { return set_target(sue, "10") }
+      wait(head_start + 1ms)
+      set_peer("sql", :ok)
+      set_target(sam, "12")
+    })
+
+    expect is_held_up(replies[0]) and replies[1].status() == 201
+    expect targets_shown(sam, 2, "2027-03-02") == "- 12"
   })
 }
