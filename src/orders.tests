@@ -84,21 +84,21 @@ test "a correction replaces a mistaken order, even if the clock was set back bet
 
 // A clock may be wrong by enough to cross a shift change, but these all stay within one day.
 type ClockError = Int where -20 <= it <= 40  // This is in steps of six minutes.
-data Turn { clock_error: ClockError, issues_order: Bool, hours: Hours? }
-type Turns = List<Turn> where it.size <= 8
+data ClockJump { clock_error: ClockError, issues_order: Bool, hours: Hours? }
+type ClockJumps = List<ClockJump> where it.size <= 8
 
 test "however the clock jumps, an order that has been replaced is never shown again" (
-  turns: Turns,
+  jumps: ClockJumps,
 ) {
   set_time_limit(2m)
   with_server(() => {
     meg = manager()
     var issued = List<Reply>(), clock_error = 0
-    for turn in turns {
-      move_clock((turn.clock_error - clock_error) * 6m)
-      clock_error = turn.clock_error
-      if turn.issues_order {
-        issued.push(match turn.hours {
+    for jump in jumps {
+      move_clock((jump.clock_error - clock_error) * 6m)
+      clock_error = jump.clock_error
+      if jump.issues_order {
+        issued.push(match jump.hours {
           some(hours) => order_batch(meg, "{issued.size}", "{hours}")
           none => order_rate(meg, issued.size)
         })
@@ -209,13 +209,16 @@ test "an order that's issued amid new readings and targets has a suggested rate 
   })
 }
 
+// This many migrations come before "create_target_age". New ones go at the end, so it won't change.
+const migrations_before_targets = 17
+
 test "an order from before there were targets is still in force, and has neither" {
   old_rows: sql.Sql = """
     insert into st_member (id, name, login_name, stamp) values ('sue', 'sue', 'sue', '');
     insert into wasting_order (rate, issuer_id, issued_at, expires_at, day, shift, shift_date)
     values (120, 'sue', '2027-03-01T08:00Z', '2027-03-01T12:00Z', '2027-03-01', 'night', '2027-02-28')
     """
-  scene.with_old_database(migrations: 17, inserts: [old_rows], scene: () => {
+  scene.with_old_database(migrations_before_targets, inserts: [old_rows], scene: () => {
     meg = manager()
     _ = set_target(meg, "10")
     expect current(meg).json_at("in_force")

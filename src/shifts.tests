@@ -1,4 +1,5 @@
 import tzdata
+import ./plant_model { moment }
 
 fn schedule_of(zone_name: Str, starts: Str) -> Schedule {
   Schedule {
@@ -10,8 +11,6 @@ fn schedule_of(zone_name: Str, starts: Str) -> Schedule {
 fn chicago(starts: Str = "day=06:00,evening=14:00,night=22:00") -> Schedule {
   schedule_of("America/Chicago", starts)
 }
-
-fn moment(text: Str) -> Moment { time.parse(text) else panic("that's a time") }
 
 fn Schedule.label_at(self, text: Str) -> Text {
   shift = @shift_at(moment(text))
