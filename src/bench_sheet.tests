@@ -1,7 +1,8 @@
 import keys
 import server/scenarios { Reply, TestClient }
 import ./scene {
-  UsualDay, enter, enter_settled, enter_usual_day, hire, manager, void_reading, with_server,
+  UsualDay, enter, enter_on, enter_settled, on_monday, enter_usual_day, hire, manager, void_reading,
+  with_server,
 }
 
 with scenarios, keys.Keys, keys.KeyChecks = scene.database_keys()
@@ -84,7 +85,7 @@ test "a day's sheet has its readings in order, and works from the means of those
 }
 
 test "a day's batches are recorded as one total, since waste flows are never added up" {
-  scene.on_monday((oli, sue) => {
+  on_monday((oli, sue) => {
     for day in ["2027-01-17", "2027-01-18"] {
       enter_usual_day(oli, day, UsualDay { waste_flow: none })
     }
@@ -111,6 +112,37 @@ test "the sludge age is unknown on a day when no solids left" {
     enter_usual_day(meg, "2027-02-28", idle)
     expect meg.get("/days/2027-02-28").json_at("sludge_age")
       == `{"status":"unknown","reason":"no_solids_left"}`
+  })
+}
+
+test "an age that lacks several readings names them one at a time" {
+  on_monday((oli, _) => {
+    enter_on(oli, "2027-01-18", "effluent_solids", 10)
+    for (measure, value) in [
+      ("waste_flow", "100"),
+      ("waste_solids", "8000"),
+      ("influent_flow", "10000"),
+      ("mixed_liquor_solids", "2500"),
+      ("aeration_volume", "4000"),
+    ] {
+      expect oli.get("/days/2027-01-18").text_at("sludge_age.missing") == measure
+      expect enter(oli, measure, value, "2027-01-18T08:00").status() == 201
+    }
+
+    expect flow_and_age(oli, "2027-01-18") == "100.00 11.1"
+  })
+}
+
+test "a mean waste flow that rounds to zero counts as nothing wasted" {
+  on_monday((oli, _) => {
+    enter_usual_day(oli, "2027-01-18", UsualDay { ..scene.without_effluent, waste_flow: 0.01 })
+    for _ in 0..2 { enter_on(oli, "2027-01-18", "waste_flow", 0) }
+    sheet = oli.get("/days/2027-01-18")
+    expect sheet.json_at("figures.waste_flow") == "0.00"
+    expect sheet.text_at("sludge_age.reason") == "no_solids_left"
+
+    enter_on(oli, "2027-01-18", "waste_flow", 0.01)
+    expect flow_and_age(oli, "2027-01-18") == "0.01 125000.0"
   })
 }
 

@@ -128,6 +128,19 @@ test "an impossible reading is refused, and its field is named" {
   })
 }
 
+test "a sample can stand for 1,440 minutes, and a voiding's reason can have 200 characters" {
+  scene.on_monday((oli, _) => {
+    too_long = scene.enter_settled(oli, 1_441, 300, "2027-01-16T08:00")
+    expect too_long.status() == 400 and too_long.text_at("field") == "minutes"
+    added = scene.enter_settled(oli, 1_440, 300, "2027-01-16T08:00")
+    expect added.status() == 201
+
+    too_wordy = void_reading(oli, added, "é".repeat(201))
+    expect too_wordy.status() == 400 and too_wordy.text_at("field") == "reason"
+    expect void_reading(oli, added, "é".repeat(200)).status() == 200
+  })
+}
+
 test "a tablet that loses the reply and tries again records one reading" {
   with_server(() => {
     tablet = manager().with_header("idempotency-key", "k")

@@ -22,6 +22,14 @@ fn while_held(delay: Duration, held: concurrent fn() -> Reply, other: fn()) -> R
   reply
 }
 
+// Holds `held` for 1.5 s, and returns its reply. A second after it, `other` is sent and accepted.
+fn overtaken(held: concurrent fn() -> Reply, other: fn() -> Reply) -> Reply {
+  while_held(1.5s, held, () => {
+    wait(1s)
+    expect other().status() == 201
+  })
+}
+
 fn is_held_up(reply: Reply) -> Bool {
   reply.status() == 409
     and reply.text_at("error") == "held_up"
@@ -56,15 +64,7 @@ fn Sent.expect_saved(self, by: TestClient, values: [Int]) {
 test "a mistake that's held up doesn't replace its correction, and one that's alone is saved" {
   sent = each(Sent.all)
   on_monday((oli, sue) => {
-    mistake = while_held(
-      1.5s,
-      () => sent.send(sue, 1),
-      () => {
-        wait(1s)
-        expect sent.send(sue, 10).status() == 201
-      },
-    )
-
+    mistake = overtaken(() => sent.send(sue, 1), () => sent.send(sue, 10))
     expect is_held_up(mistake)
     sent.expect_saved(oli, [10])
     sheet = manager().get("/sheets/2027-01").body
@@ -103,6 +103,53 @@ test "of two that are both held up, the earlier is accepted too if it's saved fi
       },
     )
     sent.expect_saved(sue, [1, 2])
+  })
+}
+
+test "an order and a target never hold each other up" {
+  on_monday((oli, sue) => {
+    sam = hire("sam", "supervisor")
+    order = overtaken(() => order_rate(sue, 100), () => set_target(sam, "10"))
+    target = overtaken(() => set_target(sue, "12"), () => order_rate(sam, 110))
+    expect order.status() == 201 and target.status() == 201
+    Sent.order.expect_saved(oli, [100, 110])
+    Sent.target.expect_saved(oli, [10, 12])
+  })
+}
+
+test "an order that was refused as held up is a new request when it's resent under its key" {
+  on_monday((oli, sue) => {
+    (tablet, sam) = (sue.with_header("idempotency-key", "k"), hire("sam", "supervisor"))
+    expect is_held_up(overtaken(() => order_rate(tablet, 12_000), () => order_rate(sam, 120)))
+    expect order_rate(tablet, 12_000).status() == 201
+    Sent.order.expect_saved(oli, [120, 12_000])
+  })
+}
+
+test "a bad field is reported before an order is refused as held up" {
+  on_monday((_, sue) => {
+    (tablet, sam) = (sue.with_header("idempotency-key", "k"), hire("sam", "supervisor"))
+    refused = overtaken(() => order_rate(tablet, -1), () => order_rate(sam, 120))
+    expect refused.status() == 400 and refused.text_at("field") == "rate"
+  })
+}
+
+fn is_day_full(reply: Reply, message: Str) -> Bool {
+  reply.status() == 409
+    and reply.text_at("error") == "day_full"
+    and reply.text_at("message") == message
+}
+
+test "a day has room for 200 orders and 200 targets, and being held up is reported first" {
+  set_time_limit(2m)
+  on_monday((_, sue) => {
+    sam = hire("sam", "supervisor")
+    for _ in 0..200 { expect order_rate(sue, 100).status() == 201 }
+    expect is_day_full(order_rate(sue, 100), "You've already issued 200 orders today.")
+    expect is_held_up(overtaken(() => order_rate(sue, 100), () => order_rate(sam, 120)))
+
+    for _ in 0..200 { expect set_target(sue, "10").status() == 201 }
+    expect is_day_full(set_target(sue, "10"), "You've already set 200 targets today.")
   })
 }
 
@@ -287,6 +334,23 @@ test "a slow order that runs side by side with the next shift's doesn't replace 
 
   // If an order comes to send more statements, raise `last`, so that its commit is still reached.
   if statement == last { expect answered[0] < 0s }
+}
+
+test "a batch that's held up past a month's end starts when it's issued, and is filed then" {
+  with_server(() => {
+    set_clock("2027-01-31T23:00:00")
+    sue = hire("sue", "supervisor")
+    set_clock("2027-01-31T23:59:59")
+    batch = while_held(3s, () => scene.order_batch(sue, "1200", "0.25"), () => {})
+    expect batch.status() == 201
+    issued_at = moment(batch.text_at("issued_at"))
+    expect moment("2027-02-01T00:00:00-06:00") <= issued_at <= Clock.now()
+    expect moment(batch.text_at("expires_at")) == issued_at + 15m
+    expect ["day", "shift", "shift_date"].map(field => batch.text_at(field)).join(" ")
+      == "2027-02-01 night 2027-01-31"
+    expect manager().get("/sheets/2027-01").body.count("wasting_order") == 0
+    expect manager().get("/sheets/2027-02").body.count("wasting_order") == 1
+  })
 }
 
 // Each of the first target's statements takes a second, and the day ends during each in turn.

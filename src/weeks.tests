@@ -88,6 +88,23 @@ test "solids of zero stay on the sheet and refuse an index, but only count if th
   })
 }
 
+test "zeros are left out of the mixed liquor solids and the waste solids, and count in the others" {
+  (measure, days_figure, weeks_figure, days_read) = each(
+    ("mixed_liquor_solids", "3000.00", "3000.00", 1),
+    ("waste_solids", "3000.00", "3000.00", 1),
+    ("return_solids", "2000.00", "1000.00", 2),
+    ("effluent_solids", "2000.00", "1000.00", 2),
+  )
+  on_monday((oli, _) => {
+    for value in [0, 3_000, 3_000] { enter_on(oli, "2027-01-16", measure, Value(value)) }
+    enter_on(oli, "2027-01-17", measure, 0)
+    expect oli.get("/days/2027-01-16").json_at("figures.{measure}") == days_figure
+    sunday = oli.get("/days/2027-01-17")
+    expect sunday.json_at("week.figures.{measure}") == weeks_figure
+    expect sunday.int_at("week.days_read.{measure}") == days_read
+  })
+}
+
 test "if no solids left on any of its days, none left in the week" {
   with_server(() => {
     set_clock("2027-01-17T10:00:00")
