@@ -100,11 +100,11 @@ claim before orders.save(_, _, entry) inside http.run_route {
 
 // An order or a target is only saved in its turn, which was checked in the same transaction.
 claim before orders.save(_, _, entry) inside db.change {
-  last turns.for_order(_, _) returned turn and entry.turn == turn
+  last turns.admit(_, :order, _, _) returned admission and entry.turn == admission.turn
 }
 
 claim before targets.save(_, _, entry) inside db.change {
-  last turns.for_target(_, _) returned turn and entry.turn == turn
+  last turns.admit(_, :target, _, _) returned admission and entry.turn == admission.turn
 }
 
 // Whatever cuts an order short can't make it end in the past, when it may have been shown in force.

@@ -1,6 +1,5 @@
 // Wasting orders, which tell the crew what rate to pump until the shift changes, or for some hours
 // before then.
-import error
 import json { Json }
 import sql { Row }
 import time { Date }
@@ -17,7 +16,7 @@ import ./measures { Value }
 import ./plant
 import ./shifts { Schedule, Shift }
 import ./targets { TargetDays }
-import ./turns
+import ./turns { Admission }
 
 pub fn add_routes(edit router: http.Router<Text>) {
   arrivals.change(edit router, "POST /wasting-orders", issue)
@@ -76,19 +75,6 @@ fn expiry(issued_at: Moment, hours: Hours?, shift: Shift) -> Moment {
   min(issued_at + duration_of(hours else return shift.ends_at), shift.ends_at)
 }
 
-// This is far more than anyone needs. It bounds the size of a month's sheet, and it's for each
-// supervisor, so that one can't shut out the rest.
-const max_orders_a_day = 200
-
-fn check_room(edit tx: Tx, supervisor: Supervisor, day: Date) {
-  count = row.required(tx.one<Int>("""
-    select count(*) from {access.orders()} where day = {day} and issuer_id = {supervisor.caller.id}
-    """))
-  if count >= max_orders_a_day {
-    fail error.conflict("You've already issued {max_orders_a_day} orders today.", code: "day_full")
-  }
-}
-
 fn issue(supervisor: Supervisor, edit tx: Tx, arrival: Arrival, new: NewOrder) -> Created<Order> {
   claim before save(_, _, entry) {
     entry.rate == new.rate
@@ -105,17 +91,13 @@ fn issue(supervisor: Supervisor, edit tx: Tx, arrival: Arrival, new: NewOrder) -
       and entry.suggested_rate == if report.advice is :known(known) { known.rate } else { none }
   }
 
-  turn = turns.for_order(edit tx, arrival)
-  (now, schedule) = (Clock.now(), plant.schedule())
-  (day, shift) = (schedule.day_at(now), schedule.shift_at(now))
-  if shift != schedule.shift_at(arrival.at) { fail turns.held_up("the shift has changed") }
-  check_room(edit tx, supervisor, day)
+  Admission { turn, at, day, shift } = turns.admit(edit tx, :order, supervisor, arrival)
   report = advice.of_day(edit tx, day)
   entry = Entry {
     rate: new.rate,
     hours: new.hours,
-    issued_at: now,
-    expires_at: expiry(now, new.hours, shift),
+    issued_at: at,
+    expires_at: expiry(at, new.hours, shift),
     day,
     shift,
     target_days: report.target_days,

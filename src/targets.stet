@@ -1,5 +1,4 @@
 // The sludge age that the plant aims for. A target stands until the next one is set.
-import error
 import json { Json }
 import sql { Row }
 import time { Date }
@@ -10,10 +9,9 @@ import server/row
 import server/row_ids { Id }
 import ./access { Supervisor, Targets }
 import ./arrivals { Arrival }
-import ./plant
 import ./shifts { Shift }
 import ./sludge_age { Days }
-import ./turns
+import ./turns { Admission }
 
 pub fn add_routes(edit router: http.Router<Text>) {
   arrivals.change(edit router, "POST /target-age", set)
@@ -52,18 +50,6 @@ pub fn days_on(edit tx: Tx, day: Date) -> TargetDays? {
 
 data NewTarget is Json { days: TargetDays }
 
-// As with orders, this bounds the size of a month's sheet, and it's for each supervisor.
-const max_targets_a_day = 200
-
-fn check_room(edit tx: Tx, supervisor: Supervisor, day: Date) {
-  count = row.required(tx.one<Int>("""
-    select count(*) from {access.targets()} where day = {day} and setter_id = {supervisor.caller.id}
-    """))
-  if count >= max_targets_a_day {
-    fail error.conflict("You've already set {max_targets_a_day} targets today.", code: "day_full")
-  }
-}
-
 fn set(supervisor: Supervisor, edit tx: Tx, arrival: Arrival, new: NewTarget) -> Created<Target> {
   claim before save(_, _, entry) {
     entry.days == new.days and last Clock.now() returned now and entry.set_at == now
@@ -73,18 +59,8 @@ fn set(supervisor: Supervisor, edit tx: Tx, arrival: Arrival, new: NewTarget) ->
   claim never uses access.orders_by
   claim never uses access.early_expiries
 
-  turn = turns.for_target(edit tx, arrival)
-  (now, schedule) = (Clock.now(), plant.schedule())
-  entry = Entry {
-    days: new.days,
-    set_at: now,
-    day: schedule.day_at(now),
-    shift: schedule.shift_at(now),
-    turn,
-  }
-
-  check_room(edit tx, supervisor, entry.day)
-  id = save(edit tx, supervisor, entry)
+  Admission { turn, at, day, shift } = turns.admit(edit tx, :target, supervisor, arrival)
+  id = save(edit tx, supervisor, Entry { days: new.days, set_at: at, day, shift, turn })
   Created(row.required(tx.find<Target>(all_targets(), id)))
 }
 

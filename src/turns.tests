@@ -36,14 +36,12 @@ fn is_held_up(reply: Reply) -> Bool {
     and reply.text_at("message").contains("Check what stands before you resend it.")
 }
 
-type Sent = order | target
-
-fn Sent.send(self, by: TestClient, value: Int) -> Reply {
+fn Kind.send(self, by: TestClient, value: Int) -> Reply {
   if self == :order { order_rate(by, value) } else { set_target(by, "{value}") }
 }
 
 // Expects the record to have just these values, in this order, and the last of them to stand.
-fn Sent.expect_saved(self, by: TestClient, values: [Int]) {
+fn Kind.expect_saved(self, by: TestClient, values: [Int]) {
   rows = match self {
     :order => test_db.rows("select rate::int from wasting_order order by id")
     :target => test_db.rows("select days::int from target_age order by id")
@@ -62,47 +60,47 @@ fn Sent.expect_saved(self, by: TestClient, values: [Int]) {
 // One copy of the server.
 
 test "a mistake that's held up doesn't replace its correction, and one that's alone is saved" {
-  sent = each(Sent.all)
+  kind = each(Kind.all)
   on_monday((oli, sue) => {
-    mistake = overtaken(() => sent.send(sue, 1), () => sent.send(sue, 10))
+    mistake = overtaken(() => kind.send(sue, 1), () => kind.send(sue, 10))
     expect is_held_up(mistake)
-    sent.expect_saved(oli, [10])
+    kind.expect_saved(oli, [10])
     sheet = manager().get("/sheets/2027-01").body
-    if sent == :order {
+    if kind == :order {
       expect oli.get("/days/2027-01-18").int_at("wasting_orders.size") == 1
     } else {
       expect sheet.count("target_sludge_age") == 1 and sheet.contains("target_sludge_age,,,10.0,")
     }
 
-    alone = while_held(1.5s, () => sent.send(sue, 12), () => {})
+    alone = while_held(1.5s, () => kind.send(sue, 12), () => {})
     expect alone.status() == 201
-    sent.expect_saved(oli, [10, 12])
-    if sent == :order { expect current(oli).json_at("in_force") == alone.body }
+    kind.expect_saved(oli, [10, 12])
+    if kind == :order { expect current(oli).json_at("in_force") == alone.body }
   })
 }
 
 test "a correction stands even if the clock passes its mistake's time again while it's held up" {
-  (sent, restarts) = (each(Sent.all), each(false, true))
+  (kind, restarts) = (each(Kind.all), each(false, true))
   on_monday((_, sue) => {
-    _ = sent.send(sue, 1)
+    _ = kind.send(sue, 1)
     if restarts { start([]) }
     set_clock("2027-01-18T09:59:59")
-    _ = while_held(1.5s, () => sent.send(sue, 2), () => {})
-    sent.expect_saved(sue, [1, 2])
+    _ = while_held(1.5s, () => kind.send(sue, 2), () => {})
+    kind.expect_saved(sue, [1, 2])
   })
 }
 
 test "of two that are both held up, the earlier is accepted too if it's saved first" {
-  sent = each(Sent.all)
+  kind = each(Kind.all)
   on_monday((_, sue) => {
     _ = while_held(
       1s,
-      () => sent.send(sue, 1),
+      () => kind.send(sue, 1),
       () => {
-        _ = while_held(2s, () => sent.send(sue, 2), () => {})
+        _ = while_held(2s, () => kind.send(sue, 2), () => {})
       },
     )
-    sent.expect_saved(sue, [1, 2])
+    kind.expect_saved(sue, [1, 2])
   })
 }
 
@@ -112,8 +110,8 @@ test "an order and a target never hold each other up" {
     order = overtaken(() => order_rate(sue, 100), () => set_target(sam, "10"))
     target = overtaken(() => set_target(sue, "12"), () => order_rate(sam, 110))
     expect order.status() == 201 and target.status() == 201
-    Sent.order.expect_saved(oli, [100, 110])
-    Sent.target.expect_saved(oli, [10, 12])
+    Kind.order.expect_saved(oli, [100, 110])
+    Kind.target.expect_saved(oli, [10, 12])
   })
 }
 
@@ -122,7 +120,7 @@ test "an order that was refused as held up is a new request when it's resent und
     (tablet, sam) = (sue.with_header("idempotency-key", "k"), hire("sam", "supervisor"))
     expect is_held_up(overtaken(() => order_rate(tablet, 12_000), () => order_rate(sam, 120)))
     expect order_rate(tablet, 12_000).status() == 201
-    Sent.order.expect_saved(oli, [120, 12_000])
+    Kind.order.expect_saved(oli, [120, 12_000])
   })
 }
 
@@ -169,7 +167,7 @@ type Racers = List<Racer> where 2 <= it.size <= 4
 
 // Sends the values 1, 2 and so on, 300 ms apart. `terminal` is called just before each is sent.
 // Expects those that are accepted to be saved in that order, and the rest to be refused as held up.
-fn Sent.race(
+fn Kind.race(
   self,
   by: TestClient,
   racers: Racers,
@@ -203,12 +201,12 @@ fn Sent.race(
 }
 
 test "whatever is held up, and however the clock is set back, the last to arrive stands" (
-  sent: Sent,
+  kind: Kind,
   racers: Racers,
 ) {
   set_time_limit(2m)
   on_monday((_, sue) => {
-    replies = sent.race(sue, racers, racer => {
+    replies = kind.race(sue, racers, racer => {
       move_clock(racer.clock_back * -1ms)
       sue
     })
@@ -232,7 +230,7 @@ fn start_spare(error: Duration) {
 type ClockErrorMs = Int where -5_000 <= it <= 5_000
 
 test "of two copies whose clocks differ, neither saves what arrived before the other's" (
-  sent: Sent,
+  kind: Kind,
   racers: Racers,
   error: ClockErrorMs,
 ) {
@@ -240,24 +238,24 @@ test "of two copies whose clocks differ, neither saves what arrived before the o
   on_monday((_, sue) => {
     start_spare(error * 1ms)
     replies =
-      sent.race(sue, racers, racer => if racer.is_to_spare { sue.with_host("spare") } else { sue })
+      kind.race(sue, racers, racer => if racer.is_to_spare { sue.with_host("spare") } else { sue })
 
     expect replies.any(reply => reply.status() == 201)
   })
 }
 
 test "a correction at another copy stands, whichever of the two is held up" {
-  (sent, error) = (each(Sent.all), each(-2m, 0s, 2m))
+  (kind, error) = (each(Kind.all), each(-2m, 0s, 2m))
   on_monday((_, sue) => {
     start_spare(error)
     spare = sue.with_host("spare")
-    mistake = while_held(1.5s, () => sent.send(sue, 1), () => { _ = sent.send(spare, 2) })
+    mistake = while_held(1.5s, () => kind.send(sue, 1), () => { _ = kind.send(spare, 2) })
     expect is_held_up(mistake)
-    _ = while_held(1.5s, () => sent.send(sue, 3), () => {})
+    _ = while_held(1.5s, () => kind.send(sue, 3), () => {})
     move_clock(-10m)
-    _ = sent.send(spare, 4)
+    _ = kind.send(spare, 4)
     set_clock("2027-01-18T11:00:00")
-    sent.expect_saved(sue, [2, 3, 4])
+    kind.expect_saved(sue, [2, 3, 4])
   })
 }
 
