@@ -16,6 +16,7 @@ import ./accounts
 import ./advice
 import ./arrivals
 import ./bench_sheet
+import ./current_order
 import ./database
 import ./month_sheet
 import ./orders
@@ -135,6 +136,7 @@ fn add_routes(edit router: http.Router<Text>) {
   plant.add_routes(edit router)
   readings.add_routes(edit router)
   orders.add_routes(edit router)
+  current_order.add_routes(edit router)
   targets.add_routes(edit router)
   advice.add_routes(edit router)
   bench_sheet.add_routes(edit router)

@@ -8,19 +8,16 @@ import server/http { Created }
 import server/members_sql
 import server/row
 import server/row_ids { Id }
-import server/verbs { Verbs }
-import ./access { Orders, Person, Supervisor }
+import ./access { Orders, Supervisor }
 import ./advice
 import ./arrivals { Arrival }
 import ./measures { Value }
-import ./plant
 import ./shifts { Schedule, Shift }
 import ./targets { TargetDays }
 import ./turns { Admission }
 
 pub fn add_routes(edit router: http.Router<Text>) {
   arrivals.change(edit router, "POST /wasting-orders", issue)
-  router.query("GET /wasting-orders/current", show_current)
 }
 
 type Hundredths = Decimal(2)
@@ -63,6 +60,11 @@ pub fn of_day(edit tx: Tx, day: Date) -> List<Order> {
   tx.all<Order>("select * from {all_orders()} found where day = {day} order by id")
 }
 
+// This goes by id, since a clock can be set back.
+pub fn find_latest(edit tx: Tx) -> Order? {
+  tx.one<Order>("select * from {all_orders()} found order by id desc limit 1")
+}
+
 // A null is refused, since taking it for none would run a batch's rate for the rest of the shift.
 data NewOrder { rate: Value, hours: Hours? = none }
 NewOrder is Json { null_is_none = false }
@@ -71,7 +73,7 @@ NewOrder is Json { null_is_none = false }
 pub fn duration_of(hours: Hours) -> Duration { hours.units * 36s }
 
 // No order outlasts its shift, whatever its hours.
-fn expiry(issued_at: Moment, hours: Hours?, shift: Shift) -> Moment {
+pub fn expiry(issued_at: Moment, hours: Hours?, shift: Shift) -> Moment {
   min(issued_at + duration_of(hours else return shift.ends_at), shift.ends_at)
 }
 
@@ -134,79 +136,6 @@ fn save(edit tx: Tx, supervisor: Supervisor, entry: Entry) -> Int {
         {entry.turn.arrived_by})
     returning id
     """))
-}
-
-// The latest order is either `in_force` or `expired`. Each is null otherwise.
-data Current { shift: Shift, in_force: Order? = none, expired: Order? = none }
-Current is Json { writes_null = true }
-
-// The expiry that was stored keeps a new schedule from extending an order. The schedule is asked as
-// well, in case a new one has brought the change forward.
-fn Current.at(now: Moment, latest: Order?, schedule: Schedule) -> Current {
-  claim (result.in_force is not none)
-    == (latest is some(order)
-      and order.issued_at <= now < order.expires_at
-      and now < schedule.shift_at(order.issued_at).ends_at)
-  claim if result.in_force is some(shown) {
-    latest is some(order)
-      and shown == Order { ..order, expires_at: shown.expires_at }
-      and shown.expires_at == min(order.expires_at, schedule.shift_at(order.issued_at).ends_at)
-      and now < shown.expires_at
-  }
-
-  // An order that has been issued is shown one way or the other, and never both.
-  claim (result.expired is not none)
-    == (latest is some(order) and order.issued_at <= now and result.in_force is none)
-
-  // An expired order is shown as it's on the record, whatever the schedule says now.
-  claim result.expired is none or result.expired == latest
-
-  // Under any schedule, the crew is never told to pump a batch for longer than was ordered, or
-  // after the shift that it was issued in. A new schedule can only have stored an earlier expiry.
-  claim if result.in_force is not none and latest is some(order) and order.hours is some(hours) {
-    every issued_in: Shift {
-      if order.expires_at <= expiry(order.issued_at, hours, issued_in) {
-        100 * (now.micros() - order.issued_at.micros()) < hours.units * 1h.micros()
-          and now < issued_in.ends_at
-      }
-    }
-  }
-
-  claim result.shift == schedule.shift_at(now)
-
-  shift = schedule.shift_at(now)
-  stored = latest else return Current { shift }
-  if now < stored.issued_at { return Current { shift } }
-
-  order = Order {
-    ..stored,
-    expires_at: min(stored.expires_at, schedule.shift_at(stored.issued_at).ends_at),
-  }
-
-  if now < order.expires_at {
-    Current { shift, in_force: order }
-  } else {
-    Current { shift, expired: stored }
-  }
-}
-
-// This goes by id, since a clock can be set back.
-fn find_latest(edit tx: Tx) -> Order? {
-  tx.one<Order>("select * from {all_orders()} found order by id desc limit 1")
-}
-
-fn show_current(_: Person, edit tx: Tx) -> Current {
-  claim if succeeds {
-    last find_latest(_) returned latest
-      and last Clock.now() returned now
-      and last plant.schedule() returned schedule
-      and result == Current.at(now, latest, schedule)
-  }
-
-  // The clock is read second, or an order that was issued in between would seem to be in the
-  // future.
-  latest = find_latest(edit tx)
-  Current.at(Clock.now(), latest, plant.schedule())
 }
 
 // The server calls this as it starts. If its schedule cuts the latest order short, that's saved, so
