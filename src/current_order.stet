@@ -4,6 +4,7 @@ import server/db { Tx }
 import server/http
 import server/verbs { Verbs }
 import ./access { Person }
+import ./early_expiries
 import ./orders { Order }
 import ./plant
 import ./shifts { Schedule, Shift }
@@ -16,8 +17,6 @@ pub fn add_routes(edit router: http.Router<Text>) {
 data Current { shift: Shift, in_force: Order? = none, expired: Order? = none }
 Current is Json { writes_null = true }
 
-// The expiry that was stored keeps a new schedule from extending an order. The schedule is asked as
-// well, in case a new one has brought the change forward.
 fn Current.at(now: Moment, latest: Order?, schedule: Schedule) -> Current {
   claim (result.in_force is not none)
     == (latest is some(order)
@@ -54,16 +53,16 @@ fn Current.at(now: Moment, latest: Order?, schedule: Schedule) -> Current {
   stored = latest else return Current { shift }
   if now < stored.issued_at { return Current { shift } }
 
-  order = Order {
-    ..stored,
-    expires_at: min(stored.expires_at, schedule.shift_at(stored.issued_at).ends_at),
+  // Usually this is just the stored expiry, since the server saved any earlier one as it started.
+  // It's sooner if the order had ended by that start, or ended at it, and the clock has since been
+  // set back. It can also be if a copy with another schedule issued the order after that start.
+  expires_at = early_expiries.expiry_under(schedule, stored)
+  if now < expires_at {
+    return Current { shift, in_force: Order { ..stored, expires_at } }
   }
 
-  if now < order.expires_at {
-    Current { shift, in_force: order }
-  } else {
-    Current { shift, expired: stored }
-  }
+  // Once it's over, the crew is shown the same expiry as the sheets have.
+  Current { shift, expired: stored }
 }
 
 fn show(_: Person, edit tx: Tx) -> Current {

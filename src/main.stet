@@ -18,6 +18,7 @@ import ./arrivals
 import ./bench_sheet
 import ./current_order
 import ./database
+import ./early_expiries
 import ./month_sheet
 import ./orders
 import ./plant
@@ -109,9 +110,9 @@ claim before targets.save(_, _, entry) inside db.change {
 }
 
 // Whatever cuts an order short can't make it end in the past, when it may have been shown in force.
-claim never uses access.early_expiries except [orders.save_early_expiry, orders.all_orders]
+claim never uses access.early_expiries except [early_expiries.save, orders.all_orders]
 
-claim before orders.save_early_expiry(_, order, expires_at, _) inside orders.apply_schedule {
+claim before early_expiries.save(_, order, expires_at, _) inside early_expiries.apply_schedule {
   last Clock.now() returned now and now <= expires_at < order.expires_at
 }
 
@@ -160,7 +161,7 @@ fn main() {
   opened.migrate<database.Migrations>()
   run = with Db = opened {
     accounts.add_manager_from_settings()
-    db.transaction(tx => orders.apply_schedule(edit tx, schedule))
+    db.transaction(tx => early_expiries.apply_schedule(edit tx, schedule))
     db.transaction(turns.start_run)
   }
 

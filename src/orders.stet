@@ -1,5 +1,5 @@
-// Wasting orders, which tell the crew what rate to pump until the shift changes, or for some hours
-// before then.
+// Issuing wasting orders, and finding them again. An order tells the crew what rate to pump until
+// the shift changes, or for some hours before then.
 import json { Json }
 import sql { Row }
 import time { Date }
@@ -12,7 +12,7 @@ import ./access { Orders, Supervisor }
 import ./advice
 import ./arrivals { Arrival }
 import ./measures { Value }
-import ./shifts { Schedule, Shift }
+import ./shifts { Shift }
 import ./targets { TargetDays }
 import ./turns { Admission }
 
@@ -41,7 +41,8 @@ pub data Order is Json, Row {
   suggested_rate: Value? = none,
 }
 
-// An order's expiry is the earliest that any schedule has given it.
+// An order's row is never altered, so this merges in the earliest of its early expiries, which
+// early_expiries.stet saves. Every Order comes from here.
 fn all_orders() -> sql.Rows<Order> {
   """
     select wasting_order.id, rate, hours, issuer.name as issued_by, issued_at,
@@ -136,27 +137,4 @@ fn save(edit tx: Tx, supervisor: Supervisor, entry: Entry) -> Int {
         {entry.turn.arrived_by})
     returning id
     """))
-}
-
-// The server calls this as it starts. If its schedule cuts the latest order short, that's saved, so
-// that a later change of schedule can't put the order back in force.
-pub fn apply_schedule(edit tx: Tx, schedule: Schedule) {
-  order = find_latest(edit tx) else return
-  now = Clock.now()
-  ends_at = max(schedule.shift_at(order.issued_at).ends_at, now)
-  if ends_at < order.expires_at {
-    save_early_expiry(edit tx, order, ends_at, is_at_start: ends_at == now)
-  }
-}
-
-// Once an order has ended at a start, no other start moves that, even if the clock was set back.
-fn save_early_expiry(edit tx: Tx, order: Order, expires_at: Moment, is_at_start: Bool) {
-  tx.execute("""
-    insert into {access.early_expiries()} (order_id, expires_at, is_at_start)
-    select {order.id}, {expires_at}, {is_at_start}
-    where not exists (
-      select 1 from {access.early_expiries()} saved
-      where saved.order_id = {order.id} and saved.is_at_start)
-    on conflict do nothing
-    """)
 }

@@ -165,6 +165,11 @@ pub fn order_batch(by: TestClient, rate: Str, hours: Str) -> Reply {
 
 pub fn current(by: TestClient) -> Reply { by.get("/wasting-orders/current") }
 
+pub fn has_expired(by: TestClient, order: Reply) -> Bool {
+  shown = current(by)
+  shown.json_at("in_force") == "null" and shown.json_at("expired") == order.body
+}
+
 pub fn set_target(by: TestClient, days: Str) -> Reply {
   by.post("/target-age", "\{\"days\":{days}\}")
 }
