@@ -1,3 +1,4 @@
+// Issuing orders. See also current_order.tests, early_expiries.tests and turns.tests.
 import keys
 import sql
 import tasks
@@ -9,6 +10,8 @@ import ./scene {
 }
 
 with scenarios, keys.Keys, keys.KeyChecks = scene.database_keys()
+
+// Who may issue an order, and how often.
 
 test "an operator can't issue an order, and nor can a supervisor who was just demoted" {
   with_server(() => {
@@ -57,6 +60,8 @@ test "a late retry of an order doesn't put it in force on the next shift" {
     expect current(sue).json_at("in_force") == "null"
   })
 }
+
+// What an order notes of the advice.
 
 test "an order keeps the target and the suggested rate that stood at its issue" {
   with_server(() => {
@@ -110,6 +115,17 @@ test "an order that's issued amid new readings and targets has a suggested rate 
   })
 }
 
+test "the advice and a batch's suggested rate are for a whole day" {
+  on_monday((oli, sue) => {
+    scene.enter_usual_day(oli, "2027-01-18", scene.UsualDay { waste_flow: none })
+    _ = set_target(sue, "10")
+    batch = order_batch(sue, "1351.68", "2")
+    expect batch.json_at("rate") == "1351.68"
+    expect batch.json_at("target_days") == "10.0" and batch.json_at("suggested_rate") == "112.64"
+    expect oli.get("/wasting-advice").json_at("advice.rate") == "112.64"
+  })
+}
+
 // This many migrations come before "create_target_age". New ones go at the end, so it won't change.
 const migrations_before_targets = 17
 
@@ -128,6 +144,8 @@ test "an order from before there were targets is still in force, and has neither
         + `"shift_date":"2027-02-28"}`
   })
 }
+
+// Batches, which are orders with hours.
 
 // A request takes a moment to arrive, so this also expects the order to last exactly `length`.
 fn expect_expiry(order: Reply, to_the_second: Str, length: Duration) {
@@ -150,6 +168,20 @@ test "an order with hours is in force until they have passed" {
     move_to_expiry(batch)
     expect has_expired(oli, batch)
     expect oli.get("/days/2027-01-18").json_at("wasting_orders") == "[{batch.body}]"
+  })
+}
+
+test "an order ends at the shift change, even if it has hours left" {
+  hours = each("4.00", "4.01", "12.00")
+  on_monday((oli, sue) => {
+    batch = order_batch(sue, "1200", hours)
+    expect batch.status() == 201 and batch.json_at("hours") == hours
+    expect batch.text_at("expires_at") == "2027-01-18T20:00:00.000Z"
+    expect not batch.contains("first_expires_at")
+    set_clock("2027-01-18T13:59:59")
+    expect current(oli).json_at("in_force") == batch.body
+    set_clock("2027-01-18T14:00:00")
+    expect has_expired(oli, batch)
   })
 }
 
@@ -256,31 +288,6 @@ test "a batch runs on into the next month, and is only on the sheet of its issue
     expect has_expired(meg, batch)
     expect meg.get("/sheets/2027-01").body.count("wasting_order") == 1
     expect meg.get("/sheets/2027-02").body.count("wasting_order") == 0
-  })
-}
-
-test "the advice and a batch's suggested rate are for a whole day" {
-  on_monday((oli, sue) => {
-    scene.enter_usual_day(oli, "2027-01-18", scene.UsualDay { waste_flow: none })
-    _ = set_target(sue, "10")
-    batch = order_batch(sue, "1351.68", "2")
-    expect batch.json_at("rate") == "1351.68"
-    expect batch.json_at("target_days") == "10.0" and batch.json_at("suggested_rate") == "112.64"
-    expect oli.get("/wasting-advice").json_at("advice.rate") == "112.64"
-  })
-}
-
-test "an order ends at the shift change, even if it has hours left" {
-  hours = each("4.00", "4.01", "12.00")
-  on_monday((oli, sue) => {
-    batch = order_batch(sue, "1200", hours)
-    expect batch.status() == 201 and batch.json_at("hours") == hours
-    expect batch.text_at("expires_at") == "2027-01-18T20:00:00.000Z"
-    expect not batch.contains("first_expires_at")
-    set_clock("2027-01-18T13:59:59")
-    expect current(oli).json_at("in_force") == batch.body
-    set_clock("2027-01-18T14:00:00")
-    expect has_expired(oli, batch)
   })
 }
 
