@@ -127,5 +127,8 @@ pub Migrations is db.Schema {
           add column run_id bigint, add column arrival_ticks bigint, add column arrived_by timestamptz
         """,
     ),
+    // Orders are found by their day or their id, so no query has a use for this.
+    db.step("drop_orders_by_issue", "drop index concurrently if exists wasting_order_by_issue")
+      .ignorable(),
   ]
 }
