@@ -6,9 +6,10 @@ import server/db { Tx }
 import server/http
 import server/verbs { Verbs }
 import ./access { Person }
+import ./figures { Figures }
 import ./measures { Amount, Measure, Value }
 import ./plant
-import ./sludge_age { Figures, grams_held, grams_leaving, mass }
+import ./sludge_age { SludgeAge, grams_held, grams_leaving, mass }
 import ./targets { TargetDays }
 import ./weeks { Week }
 
@@ -182,7 +183,7 @@ pub proof fn rate_is_near_the_exact_flow(
 // and one that pumps more never sees an age above it. This goes by the code that shows the age.
 pub proof fn sheet_bears_out_the_advice(figures: Figures, target: TargetDays, pumped: Value) {
   claim if Advice.of(figures, target) is :known(known)
-      and Figures { ..figures, waste_flow: pumped }.sludge_age() is :known(age) {
+      and SludgeAge.of(Figures { ..figures, waste_flow: pumped }) is :known(age) {
     (if pumped < known.rate { age.days >= target })
       and (if pumped > known.rate { age.days <= target })
   }

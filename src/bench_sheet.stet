@@ -8,11 +8,12 @@ import server/db { Tx }
 import server/http
 import server/verbs { Verbs }
 import ./access { Person }
+import ./figures { Figures }
 import ./measures { Value }
 import ./orders { Order }
 import ./plant
 import ./readings { Reading }
-import ./sludge_age { Figures, SludgeAge }
+import ./sludge_age { SludgeAge }
 import ./targets { TargetDays }
 import ./volume_index { VolumeIndex }
 import ./weeks { Week }
@@ -57,7 +58,7 @@ fn Summary.of(
   target_days: TargetDays?,
 ) -> Summary {
   claim result.day == day and result.figures == Figures.of(of_day, aeration_volume)
-  claim result.sludge_age == result.figures.sludge_age()
+  claim result.sludge_age == SludgeAge.of(result.figures)
   claim result.week == Week.of(before + [result.figures]) and result.target_days == target_days
 
   // Each 30-minute settled volume that isn't void has one index, and nothing else has any.
@@ -71,7 +72,7 @@ fn Summary.of(
   volume_indexes =
     of_day.filter(volume_index.has_index).map(settled => volume_index.of_reading(settled, of_day))
   week = Week.of(before + [figures])
-  Summary { day, figures, volume_indexes, sludge_age: figures.sludge_age(), week, target_days }
+  Summary { day, figures, volume_indexes, sludge_age: SludgeAge.of(figures), week, target_days }
 }
 
 pub data DaySheet is Json {

@@ -8,11 +8,12 @@ import server/sheets
 import server/verbs { Verbs }
 import ./access { Manager }
 import ./bench_sheet { Summary }
+import ./figures { Figures }
 import ./measures { Measure }
 import ./orders { Order }
 import ./plant
 import ./readings { Reading }
-import ./sludge_age { Figures, SludgeAge }
+import ./sludge_age { SludgeAge }
 import ./targets { Target }
 import ./volume_index { VolumeIndex }
 import ./weeks

@@ -107,7 +107,7 @@ test "whatever a sheet says about the solids that left, it says if it didn't cou
     day,
     figures,
     volume_indexes: [],
-    sludge_age: figures.sludge_age(),
+    sludge_age: SludgeAge.of(figures),
     week,
     target_days: none,
   }

@@ -15,28 +15,28 @@ fn known(days: Days, counts_effluent: Bool = true) -> SludgeAge {
 const no_solids_left: SludgeAge = :unknown(Unknown { reason: :no_solids_left })
 
 test "solids leave in the waste and in the effluent" {
-  expect usual.sludge_age() == known(10)
-  expect Figures { ..usual, effluent_solids: none }.sludge_age()
+  expect SludgeAge.of(usual) == known(10)
+  expect SludgeAge.of(Figures { ..usual, effluent_solids: none })
     == known(12.5, counts_effluent: false)
-  expect Figures { ..usual, waste_flow: 0, waste_solids: none }.sludge_age() == known(49.8)
+  expect SludgeAge.of(Figures { ..usual, waste_flow: 0, waste_solids: none }) == known(49.8)
 }
 
 test "there's no effluent when more is wasted than comes in" {
-  expect Figures { ..usual, influent_flow: 50 }.sludge_age() == known(12.5)
+  expect SludgeAge.of(Figures { ..usual, influent_flow: 50 }) == known(12.5)
 }
 
 test "the age is unknown when no solids left" {
-  expect Figures { ..usual, waste_flow: 0, effluent_solids: each(none, some(0)) }.sludge_age()
+  expect SludgeAge.of(Figures { ..usual, waste_flow: 0, effluent_solids: each(none, some(0)) })
     == no_solids_left
-  expect Figures { ..usual, waste_solids: 0, influent_flow: 0 }.sludge_age() == no_solids_left
+  expect SludgeAge.of(Figures { ..usual, waste_solids: 0, influent_flow: 0 }) == no_solids_left
 }
 
 test "a missing reading is named, and isn't taken for a zero" {
-  expect Figures { ..usual, waste_flow: none }.sludge_age() == lacks(:waste_flow)
-  expect Figures { ..usual, waste_solids: none }.sludge_age() == lacks(:waste_solids)
-  expect Figures { ..usual, influent_flow: none }.sludge_age() == lacks(:influent_flow)
-  expect Figures { ..usual, mixed_liquor_solids: none }.sludge_age() == lacks(:mixed_liquor_solids)
-  expect Figures { ..usual, aeration_volume: none }.sludge_age() == lacks(:aeration_volume)
+  expect SludgeAge.of(Figures { ..usual, waste_flow: none }) == lacks(:waste_flow)
+  expect SludgeAge.of(Figures { ..usual, waste_solids: none }) == lacks(:waste_solids)
+  expect SludgeAge.of(Figures { ..usual, influent_flow: none }) == lacks(:influent_flow)
+  expect SludgeAge.of(Figures { ..usual, mixed_liquor_solids: none }) == lacks(:mixed_liquor_solids)
+  expect SludgeAge.of(Figures { ..usual, aeration_volume: none }) == lacks(:aeration_volume)
 }
 
 test "the greatest age that readings can give doesn't overflow" {
@@ -47,7 +47,7 @@ test "the greatest age that readings can give doesn't overflow" {
     waste_solids: 0.01,
   }
 
-  expect figures.sludge_age() == known(100_000_000_000_000_000, counts_effluent: false)
+  expect SludgeAge.of(figures) == known(100_000_000_000_000_000, counts_effluent: false)
 }
 
 test "an unknown age has no number in its JSON" {

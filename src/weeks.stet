@@ -3,9 +3,10 @@
 import json { Json }
 import time { Date }
 import server/db { Tx }
+import ./figures { Figures }
 import ./measures { Amount, Value }
 import ./readings
-import ./sludge_age { Figures, SludgeAge, Unknown }
+import ./sludge_age { SludgeAge, Unknown }
 
 // How many of the week's days each of its figures is from.
 pub data DaysRead is Json {
@@ -66,10 +67,10 @@ pub fn Week.of(days: [Figures]) -> Week {
     days.map(day => day.aeration_volume),
   )
   claim result.sludge_age
-    == if every day in days { day.sludge_age() == no_solids_left } {
+    == if every day in days { SludgeAge.of(day) == no_solids_left } {
       no_solids_left
     } else {
-      result.figures.sludge_age()
+      SludgeAge.of(result.figures)
     }
 
   mixed_liquor_solids = Mean.of_sludge(days.map(day => day.mixed_liquor_solids))
@@ -103,11 +104,11 @@ pub fn Week.of(days: [Figures]) -> Week {
   }
 
   // The means could pair one day's flow with another's solids, and so show solids that never left.
-  none_left = days.all(day => day.sludge_age() == no_solids_left)
+  none_left = days.all(day => SludgeAge.of(day) == no_solids_left)
   Week {
     figures,
     days_read,
-    sludge_age: if none_left { no_solids_left } else { figures.sludge_age() },
+    sludge_age: if none_left { no_solids_left } else { SludgeAge.of(figures) },
   }
 }
 
