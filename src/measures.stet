@@ -25,5 +25,9 @@ pub Measure is Row
 // This covers the range of every measure.
 pub type Value = Amount where 0 <= it <= 100_000_000
 
+// Proofs use this as a bound on any reading.
+pub const greatest_value: Value = 100_000_000
+claim every value: Value { value <= greatest_value }
+
 // How long a sample has stood in the settleometer. A rise test can go on for a day.
 pub type Minutes = Int where 0 <= it <= 1_440

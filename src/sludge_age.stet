@@ -1,6 +1,6 @@
 // The sludge age: the solids under aeration, over the solids that leave the system in a day.
 import json { Json }
-import ./figures { Figures, has_only_zeros, is_counted, total_is_between }
+import ./figures { Figures, is_counted, mean_is_among_the_readings }
 import ./measures { Measure, Value }
 import ./readings { Reading }
 
@@ -105,11 +105,23 @@ fn lacks(measure: Measure) -> SludgeAge {
   :unknown(Unknown { reason: :missing_reading, missing: measure })
 }
 
+spec fn has_only_zeros(of_day: [Reading], measure: Measure) -> Bool {
+  every reading in of_day {
+    if is_counted(reading, measure) { reading.value == 0 }
+  }
+}
+
 // If the day's readings show no solids going out by either way, no age is given.
 pub proof fn no_age_without_outflow(of_day: [Reading], aeration_volume: Value?) {
   require has_only_zeros(of_day, :waste_flow) or has_only_zeros(of_day, :waste_solids)
   require has_only_zeros(of_day, :influent_flow) or has_only_zeros(of_day, :effluent_solids)
   claim SludgeAge.of(Figures.of(of_day, aeration_volume)) is :unknown(_)
+
+  prove every measure: Measure {
+    if has_only_zeros(of_day, measure) { (figures.mean(of_day, measure) else 0) == 0 }
+  } by {
+    if has_only_zeros(of_day, measure) { mean_is_among_the_readings(of_day, measure, 0, 0) }
+  }
 }
 
 // The regulator is never told that no solids left, unless a reading of the waste was zero.
@@ -121,9 +133,7 @@ pub proof fn wasting_is_never_denied(of_day: [Reading], aeration_volume: Value?)
   claim SludgeAge.of(Figures.of(of_day, aeration_volume))
     != :unknown(Unknown { reason: :no_solids_left })
 
-  // The mean flow can't round down to zero.
-  total_is_between(of_day, :waste_flow, 0.01, 100_000_000)
-
-  // Nor can the mean solids.
-  total_is_between(of_day, :waste_solids, 0.01, 100_000_000)
+  // Each of those readings is at least a hundredth, so neither mean can round down to zero.
+  mean_is_among_the_readings(of_day, :waste_flow, 0.01, measures.greatest_value)
+  mean_is_among_the_readings(of_day, :waste_solids, 0.01, measures.greatest_value)
 }

@@ -3,8 +3,9 @@
 import json { Json }
 import time { Date }
 import server/db { Tx }
-import ./figures { Figures }
-import ./measures { Amount, Value }
+import ./figures { Figures, figure_in }
+import ./means { Mean, count_of, is_mean }
+import ./measures { Measure, Value }
 import ./readings
 import ./sludge_age { SludgeAge, Unknown }
 
@@ -20,52 +21,49 @@ pub data DaysRead is Json {
   aeration_volume: Int,
 }
 
+fn DaysRead.by_measure(days: pure fn(Measure) -> Int) -> DaysRead {
+  DaysRead {
+    mixed_liquor_solids: days(:mixed_liquor_solids),
+    return_solids: days(:return_solids),
+    waste_solids: days(:waste_solids),
+    effluent_solids: days(:effluent_solids),
+    influent_flow: days(:influent_flow),
+    return_flow: days(:return_flow),
+    waste_flow: days(:waste_flow),
+    aeration_volume: days(:aeration_volume),
+  }
+}
+
+spec fn days_in(days_read: DaysRead, measure: Measure) -> Int {
+  match measure {
+    :settled_volume => 0
+    :mixed_liquor_solids => days_read.mixed_liquor_solids
+    :return_solids => days_read.return_solids
+    :waste_solids => days_read.waste_solids
+    :effluent_solids => days_read.effluent_solids
+    :influent_flow => days_read.influent_flow
+    :return_flow => days_read.return_flow
+    :waste_flow => days_read.waste_flow
+    :aeration_volume => days_read.aeration_volume
+  }
+}
+
+// Returns the figures for `measure` of those days that have one.
+spec fn day_figures(days: [Figures], measure: Measure) -> [Value] {
+  days.filter_map(day => figure_in(day, measure))
+}
+
 pub data Week is Json { figures: Figures, days_read: DaysRead, sludge_age: SludgeAge }
 
 const no_solids_left: SludgeAge = :unknown(Unknown { reason: :no_solids_left })
 
 pub fn Week.of(days: [Figures]) -> Week {
   require days.size == 7
-  claim is_mean_of_sludge(
-    result.figures.mixed_liquor_solids,
-    result.days_read.mixed_liquor_solids,
-    days.map(day => day.mixed_liquor_solids),
-  )
-  claim is_mean(
-    result.figures.return_solids,
-    result.days_read.return_solids,
-    days.map(day => day.return_solids),
-  )
-  claim is_mean_of_sludge(
-    result.figures.waste_solids,
-    result.days_read.waste_solids,
-    days.map(day => day.waste_solids),
-  )
-  claim is_mean(
-    result.figures.effluent_solids,
-    result.days_read.effluent_solids,
-    days.map(day => day.effluent_solids),
-  )
-  claim is_mean(
-    result.figures.influent_flow,
-    result.days_read.influent_flow,
-    days.map(day => day.influent_flow),
-  )
-  claim is_mean(
-    result.figures.return_flow,
-    result.days_read.return_flow,
-    days.map(day => day.return_flow),
-  )
-  claim is_mean(
-    result.figures.waste_flow,
-    result.days_read.waste_flow,
-    days.map(day => day.waste_flow),
-  )
-  claim is_mean(
-    result.figures.aeration_volume,
-    result.days_read.aeration_volume,
-    days.map(day => day.aeration_volume),
-  )
+  claim every measure: Measure {
+    is_mean(figure_in(result.figures, measure), measure, day_figures(days, measure))
+      and days_in(result.days_read, measure) == count_of(measure, day_figures(days, measure))
+  }
+
   claim result.sludge_age
     == if every day in days { SludgeAge.of(day) == no_solids_left } {
       no_solids_left
@@ -73,35 +71,8 @@ pub fn Week.of(days: [Figures]) -> Week {
       SludgeAge.of(result.figures)
     }
 
-  mixed_liquor_solids = Mean.of_sludge(days.map(day => day.mixed_liquor_solids))
-  return_solids = Mean.of(days.map(day => day.return_solids))
-  waste_solids = Mean.of_sludge(days.map(day => day.waste_solids))
-  effluent_solids = Mean.of(days.map(day => day.effluent_solids))
-  influent_flow = Mean.of(days.map(day => day.influent_flow))
-  return_flow = Mean.of(days.map(day => day.return_flow))
-  waste_flow = Mean.of(days.map(day => day.waste_flow))
-  aeration_volume = Mean.of(days.map(day => day.aeration_volume))
-  figures = Figures {
-    mixed_liquor_solids: mixed_liquor_solids.figure,
-    return_solids: return_solids.figure,
-    waste_solids: waste_solids.figure,
-    effluent_solids: effluent_solids.figure,
-    influent_flow: influent_flow.figure,
-    return_flow: return_flow.figure,
-    waste_flow: waste_flow.figure,
-    aeration_volume: aeration_volume.figure,
-  }
-
-  days_read = DaysRead {
-    mixed_liquor_solids: mixed_liquor_solids.days,
-    return_solids: return_solids.days,
-    waste_solids: waste_solids.days,
-    effluent_solids: effluent_solids.days,
-    influent_flow: influent_flow.days,
-    return_flow: return_flow.days,
-    waste_flow: waste_flow.days,
-    aeration_volume: aeration_volume.days,
-  }
+  figures = Figures.by_measure(measure => mean(days, measure).figure)
+  days_read = DaysRead.by_measure(measure => mean(days, measure).count)
 
   // The means could pair one day's flow with another's solids, and so show solids that never left.
   none_left = days.all(day => SludgeAge.of(day) == no_solids_left)
@@ -112,44 +83,11 @@ pub fn Week.of(days: [Figures]) -> Week {
   }
 }
 
-// Says whether `mean` is that of the figures that exist, to the nearest hundredth, where a half
-// goes up, and `count` is how many there are. There's no mean if there are none.
-spec fn is_mean(mean: Value?, count: Int, figures: [Value?]) -> Bool {
-  if count != figures.count(figure => figure is not none) { return false }
-  value = mean else return count == 0
-  total = figures.sum(figure => (figure else 0).units)
-  (2 * value.units - 1) * count <= 2 * total < (2 * value.units + 1) * count
-}
+fn mean(days: [Figures], measure: Measure) -> Mean {
+  claim is_mean(result.figure, measure, day_figures(days, measure))
+  claim result.count == count_of(measure, day_figures(days, measure))
 
-// The same, but without the zeros, unless there's nothing else.
-spec fn is_mean_of_sludge(mean: Value?, count: Int, figures: [Value?]) -> Bool {
-  if figures.any(figure => figure is some(value) and value > 0) {
-    is_mean(mean, count, figures.filter(figure => figure != 0))
-  } else {
-    is_mean(mean, count, figures)
-  }
-}
-
-data Mean { figure: Value?, days: Int }
-
-fn Mean.of(figures: [Value?]) -> Mean {
-  claim is_mean(result.figure, result.days, figures)
-
-  var total: Amount = 0, days = 0
-  for figure in figures {
-    total += figure else continue
-    days += 1
-  }
-
-  Mean { figure: if days == 0 { none } else { total.div(days, :half_up) }, days }
-}
-
-// As in a day's mean, zeros for a sludge's solids only count if there's nothing else.
-fn Mean.of_sludge(figures: [Value?]) -> Mean {
-  claim is_mean_of_sludge(result.figure, result.days, figures)
-
-  without_zeros = Mean.of(figures.filter(figure => figure != 0))
-  if without_zeros.days > 0 { without_zeros } else { Mean.of(figures) }
+  Mean.of(measure, days.filter_map(day => day.get(measure)))
 }
 
 // A day whose mixed liquor solids or waste solids are zero leaves the week's as they'd be if it
@@ -172,44 +110,31 @@ pub proof fn a_zero_never_lowers_a_weeks_solids(
   }
 
   if day.mixed_liquor_solids == 0 {
-    (before, after) = (
-      earlier.map(other => other.mixed_liquor_solids),
-      later.map(other => other.mixed_liquor_solids),
-    )
-    prove (earlier + [Figures {}] + later).map(other => other.mixed_liquor_solids)
-      == before + [none] + after
-    prove (earlier + [day] + later).map(other => other.mixed_liquor_solids)
-      == before + [some(Value(0))] + after
-    zero_leaves_the_mean(before, after)
+    zero_leaves_a_weeks_figure(earlier, day, later, :mixed_liquor_solids)
   }
 
   if day.waste_solids == 0 {
-    (before, after) =
-      (earlier.map(other => other.waste_solids), later.map(other => other.waste_solids))
-    prove (earlier + [Figures {}] + later).map(other => other.waste_solids)
-      == before + [none] + after
-    prove (earlier + [day] + later).map(other => other.waste_solids)
-      == before + [some(Value(0))] + after
-    zero_leaves_the_mean(before, after)
+    zero_leaves_a_weeks_figure(earlier, day, later, :waste_solids)
   }
 }
 
-proof fn zero_leaves_the_mean(earlier: [Value?], later: [Value?]) {
-  require earlier.size + later.size == 6
-  claim if Mean.of_sludge(earlier + [none] + later).figure is some(figure) {
-    Mean.of_sludge(earlier + [some(Value(0))] + later).figure == figure
-  }
+proof fn zero_leaves_a_weeks_figure(
+  earlier: [Figures],
+  day: Figures,
+  later: [Figures],
+  measure: Measure,
+) {
+  require earlier.size + later.size == 6, figure_in(day, measure) == 0
+  require measure is :mixed_liquor_solids | :waste_solids
 
-  (unread, with_zero) = (earlier + [none] + later, earlier + [some(Value(0))] + later)
-  (a, b) = (unread.filter(figure => figure != 0), with_zero.filter(figure => figure != 0))
-  prove a.count(figure => figure is not none) == b.count(figure => figure is not none)
-  prove a.sum(figure => (figure else 0).units) == b.sum(figure => (figure else 0).units)
-  prove Mean.of(a) == Mean.of(b)
-  if Mean.of(a).days == 0 {
-    prove every figure in unread { (figure else 0) == 0 }
-    prove unread.sum(figure => (figure else 0).units) == 0
-    prove with_zero.sum(figure => (figure else 0).units) == 0
-  }
+  spec unread = mean(earlier + [Figures {}] + later, measure).figure
+  spec with_day = mean(earlier + [day] + later, measure).figure
+  claim unread is none or with_day == unread
+
+  (before, after) = (day_figures(earlier, measure), day_figures(later, measure))
+  prove day_figures(earlier + [Figures {}] + later, measure) == before + after
+  prove day_figures(earlier + [day] + later, measure) == before + [Value(0)] + after
+  means.zero_leaves_the_mean(measure, before, after, unread, with_day)
 }
 
 pub fn first_day(last: Date) -> Date {
