@@ -9,7 +9,6 @@ import server/members
 import server/members_sql
 import server/verbs { Verbs }
 import ./access { Manager, Person, Role }
-import ./arrivals
 
 // A session lasts for a double shift, so one that's left open on a shared terminal doesn't go on
 // putting its owner's name to other people's readings.
@@ -33,12 +32,7 @@ pub fn add_routes(edit router: http.Router<Text>) {
   })
 }
 
-// This is the first of our code to see a request, and the last before it waits for the database.
 pub fn identify(request: http.SignInRequest) -> auth.SignIn<Text> {
-  // Here :down has the library read the rest of the body and call again. A request without a token
-  // is refused or let through at once.
-  if request.bearer() is not none and request.with_body() is none { return :down }
-  arrivals.note()
   members_sql.identify_caller(request, accounts)
 }
 

@@ -1,8 +1,12 @@
 // When a request reached the server. A handler can't tell that from the clock, since it only starts
 // after several trips to the database, and starts again if it conflicts with another.
+//
+// So main gives the server `note_then_identify` as its sign-in function, which is the first of our
+// code to see a request. That notes the time, and `change` later hands it to the handler.
 import error
 import serving
 import type_parts
+import server/auth
 import server/db { Tx }
 import server/http { Input }
 import server/marks
@@ -19,8 +23,21 @@ pub fn Arrival.time_since(self) -> Duration { (Clock.monotonic_micros() - @ticks
 const noted_at = serving.Note.new(:request)
 const noted_ticks = serving.Note.new(:request)
 
-// Call this once the whole request is in, before anything waits. Only the first call counts.
-pub fn note() {
+// A request has arrived once all of it is in. That has to be noted before `identify` is called,
+// since that waits for the database.
+pub fn note_then_identify(
+  request: http.SignInRequest,
+  identify: fn(http.SignInRequest) -> auth.SignIn<Text>,
+) -> auth.SignIn<Text> {
+  // Here :down isn't a failure. It has the library read the rest of the body, and call this again.
+  // A request without a token is refused or let through at once.
+  if request.bearer() is not none and request.with_body() is none { return :down }
+  note()
+  identify(request)
+}
+
+// Only a request's first call counts.
+fn note() {
   if noted_at.get() != 0 { return }
   noted_at.set(Clock.now().micros())
   noted_ticks.set(Clock.monotonic_micros())

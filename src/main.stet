@@ -172,7 +172,14 @@ fn main() {
         session.Sessions = session_sql.in_db(),
         settings.Given = settings.give(schedule),
         settings.Given = settings.give(run) {
-      http.serve(host, port, http_config, accounts.identify, http.coded_errors, add_routes)
+      http.serve(
+        host,
+        port,
+        http_config,
+        request => arrivals.note_then_identify(request, accounts.identify),
+        http.coded_errors,
+        add_routes,
+      )
     }
   })
 }
