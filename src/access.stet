@@ -47,6 +47,7 @@ const days_open = 7
 
 // Fails unless the person may still record or void a reading that's filed under `day`.
 pub fn check_in_time(person: Person, day: Date, today: Date) {
+  // The seven days are spelled out, so that this would catch a slip in `days_open`.
   claim succeeds
     == (person.role >= Role.supervisor.rank() or today.day_number() - day.day_number() <= 7)
 

@@ -42,6 +42,10 @@ spec fn excess_age(figures: Figures, target: TargetDays, flow: Int, parts: Int) 
   10 * grams_held(figures) * parts - target.units * leaving
 }
 
+// The limit for a waste flow is 100,000,000 m3/d. This is the least flow that rounds to more than
+// that, which is 100,000,000.005, in halves of a hundredth.
+spec fn least_over_limit() -> Int { 2 * 100 * 100_000_000 + 1 }
+
 spec fn first_reason(figures: Figures, target_days: TargetDays?) -> Reason? {
   target = target_days else return :no_target
   if first_missing(figures) is not none { return :missing_reading }
@@ -53,8 +57,7 @@ spec fn first_reason(figures: Figures, target_days: TargetDays?) -> Reason? {
     return :waste_too_thin
   }
 
-  // From 100,000,000.005 on, a flow rounds to more than the limit.
-  if excess_age(figures, target, 20_000_000_001, 2) >= 0 { return :over_limit }
+  if excess_age(figures, target, least_over_limit(), 2) >= 0 { return :over_limit }
   none
 }
 
@@ -116,7 +119,7 @@ fn Advice.of(figures: Figures, target_days: TargetDays?) -> Advice {
   // The exact flow is within half a hundredth, so it rounds to over the limit just if this is.
   prove excess_age(figures, target, 2 * hundredths - 1, 2) >= 0
   prove excess_age(figures, target, 2 * hundredths + 1, 2) < 0
-  proof more_wasting_lowers_the_age(figures, target, 2 * hundredths + 1, 20_000_000_001, 2)
+  proof more_wasting_lowers_the_age(figures, target, 2 * hundredths + 1, least_over_limit(), 2)
   if hundredths > Measure.waste_flow.most.units { return :unknown(Unknown { reason: :over_limit }) }
   :known(Known { rate: Amount.units(Int(hundredths)), reaches_target: true, counts_effluent })
 }

@@ -41,6 +41,7 @@ fn Current.at(now: Moment, latest: Order?, schedule: Schedule) -> Current {
   claim if result.in_force is not none and latest is some(order) and order.hours is some(hours) {
     every issued_in: Shift {
       if order.expires_at <= orders.expiry(order.issued_at, hours, issued_in) {
+        // The units of `hours` are hundredths.
         100 * (now.micros() - order.issued_at.micros()) < hours.units * 1h.micros()
           and now < issued_in.ends_at
       }

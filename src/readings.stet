@@ -84,14 +84,15 @@ fn NewReading.check(self, now: Moment) -> Moment {
   spec sampled_at = if @taken_at is some(given) {
     given.micros()
   } else {
-    now.micros() - (@minutes else 0) * 60_000_000
+    now.micros() - (@minutes else 0) * 1m.micros()
   }
 
+  // The five minutes are spelled out, so that this would catch a slip in `clock_tolerance`.
   claim succeeds
     == (@value <= @measure.most
       and (@measure == :settled_volume) == (@minutes is not none)
       and 0 <= sampled_at
-      and sampled_at + (@minutes else 0) * 60_000_000 <= now.micros() + 300_000_000)
+      and sampled_at + (@minutes else 0) * 1m.micros() <= now.micros() + 5m.micros())
   claim if succeeds { result.micros() == sampled_at }
 
   if @value > @measure.most { fail invalid("value", "can't be over {@measure.most}") }

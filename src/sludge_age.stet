@@ -54,10 +54,11 @@ spec fn is_complete(figures: Figures) -> Bool {
 pub fn SludgeAge.of(figures: Figures) -> SludgeAge {
   claim (result is :known(_)) == (is_complete(figures) and grams_leaving(figures) > 0)
 
-  // The age is the nearest tenth of a day, and a half goes up.
+  // The age is the nearest tenth of a day, and a half goes up. Its units are tenths, and each side
+  // is doubled, so that the halves are whole numbers.
   claim if result is :known(age) {
     (2 * age.days.units - 1) * grams_leaving(figures)
-      <= 20 * grams_held(figures)
+      <= 2 * 10 * grams_held(figures)
       < (2 * age.days.units + 1) * grams_leaving(figures)
   }
 

@@ -27,7 +27,7 @@ pub data VolumeIndex is Json {
 
 // Says whether `index` is within a half of settled × 1000 / solids, where a half goes up.
 spec fn is_nearest(index: Int, settled: Value, solids: Value) -> Bool {
-  (2 * index - 1) * solids.units <= 2_000 * settled.units < (2 * index + 1) * solids.units
+  (2 * index - 1) * solids.units <= 2 * 1_000 * settled.units < (2 * index + 1) * solids.units
 }
 
 // This works in whole numbers, so that nothing near a half can be rounded either way.
