@@ -1,57 +1,23 @@
 #!/usr/bin/env python3
-# Runs the built server at the largest size that its limits allow: a whole crew entering readings at
-# once, a quarter in which every day is full, and orders on a full week. PROGRAM is the server, PORT
-# is a free port, and DATABASE_URL is an empty database.
+# Checks, on the built server and at the largest size that its limits allow, that:
+# - it refuses to start with bad settings,
+# - what a whole crew enters at once outlasts a kill,
+# - a day's readings, orders and targets each have a limit,
+# - a quarter in which every day is full can be shown and downloaded,
+# - the fullest of those days is `too_late` for an operator, and
+# - orders are saved while a crew is adding to a full week.
 import concurrent.futures
 import csv
-import http.client
 import io
 import json
-import os
-import socket
 import subprocess
 import threading
 import time
 
-PORT = int(os.environ["PORT"])
-PASSWORD = "floc and foam"
-SETTINGS = {
-    "MANAGER_NAME": "meg",
-    "MANAGER_PASSWORD": PASSWORD,
-    "PLANT_TIME_ZONE": "UTC",
-    "SHIFTS": f"day={(time.gmtime().tm_hour + 12) % 24:02}:00",  # An order that met a shift change would be refused.
-}
+from harness import DATABASE_URL, PASSWORD, PROGRAM, SETTINGS, call, send, server, sign_in
 
-
-def start():
-    server = subprocess.Popen([os.environ["PROGRAM"]], env={**os.environ, **SETTINGS})
-    while server.poll() is None:
-        try:
-            socket.create_connection(("127.0.0.1", PORT)).close()
-            return server
-        except ConnectionRefusedError:
-            time.sleep(0.05)
-    raise AssertionError("the server didn't start")
-
-
-def send(method, path, token, body):
-    """Returns the status and the text of the reply."""
-    headers = {"Content-Type": "application/json"}
-    if token:
-        headers["Authorization"] = f"Bearer {token}"
-    connection = http.client.HTTPConnection("127.0.0.1", PORT, timeout=60)
-    connection.request(method, path, None if body is None else json.dumps(body), headers)
-    response = connection.getresponse()
-    text = response.read().decode("utf-8-sig")
-    connection.close()
-    return response.status, text
-
-
-def call(method, path, token=None, body=None):
-    """Returns the text of the reply, which has to be a success."""
-    status, text = send(method, path, token, body)
-    assert status in (200, 201), (method, path, status, text)
-    return text
+READING = {"measure": "waste_flow", "value": 100, "taken_at": "2026-01-05T08:00:00Z"}
+ENTERED_AT_ONCE = 300
 
 
 def flood(path, token, body):
@@ -72,13 +38,13 @@ def timed_get(path, token):
 
 
 def run_sql(statement):
-    subprocess.run(["psql", "-q", "-v", "ON_ERROR_STOP=1", "-c", statement, os.environ["DATABASE_URL"]], check=True)
+    subprocess.run(["psql", "-q", "-v", "ON_ERROR_STOP=1", "-c", statement, DATABASE_URL], check=True)
 
 
 def hire(name, role, manager):
     """Adds an account, and returns its token."""
     call("POST", "/accounts", manager, {"name": name, "role": role, "password": PASSWORD})
-    return json.loads(call("POST", "/login", body={"name": name, "password": PASSWORD}))["token"]
+    return sign_in(name)
 
 
 def fill_quarter(orders_a_day, targets_a_day):
@@ -129,56 +95,62 @@ def keep_recording(token, until):
             return
 
 
-for name, value in [("SHIFTS", "day=06:00,night=06:00"), ("PLANT_TIME_ZONE", "Nowhere/Special")]:
-    refused = subprocess.run([os.environ["PROGRAM"]], env={**os.environ, **SETTINGS, name: value},
-                             capture_output=True, text=True, timeout=30)
-    assert refused.returncode == 2 and name in refused.stderr, refused
+def check_bad_settings():
+    for name, value in [("SHIFTS", "day=06:00,night=06:00"), ("PLANT_TIME_ZONE", "Nowhere/Special")]:
+        refused = subprocess.run([PROGRAM], env={**SETTINGS, name: value}, capture_output=True, text=True, timeout=30)
+        assert refused.returncode == 2 and name in refused.stderr, refused
 
-server = start()
-try:
-    token = json.loads(call("POST", "/login", body={"name": "meg", "password": PASSWORD}))["token"]
-    reading = {"measure": "waste_flow", "value": 100, "taken_at": "2026-01-05T08:00:00Z"}
+
+def enter_readings_at_once(manager):
     with concurrent.futures.ThreadPoolExecutor(12) as crew:
-        list(crew.map(lambda _: call("POST", "/readings", token, reading), range(300)))
+        list(crew.map(lambda _: call("POST", "/readings", manager, READING), range(ENTERED_AT_ONCE)))
 
-    # The session and every reading outlast a kill.
-    server.kill()
-    server.wait()
-    server = start()
-    assert len(json.loads(call("GET", "/days/2026-01-05", token))["readings"]) == 300
 
-    # Whatever adds a line to a sheet has a limit, and the sheet can be had with every day at it.
-    assert flood("/readings", token, reading) == 2000 - 300
-    orders_a_day = 10 * flood("/wasting-orders", token, {"rate": 120})  # That's from ten supervisors.
-    targets_a_day = 10 * flood("/target-age", token, {"days": 10})
+def check_readings_were_kept(manager):
+    assert len(json.loads(call("GET", "/days/2026-01-05", manager))["readings"]) == ENTERED_AT_ONCE
+
+
+def check_limits(manager):
+    """Whatever adds a line to a sheet has a limit. Returns one supervisor's for orders and for targets."""
+    assert flood("/readings", manager, READING) == 2000 - ENTERED_AT_ONCE
+    return flood("/wasting-orders", manager, {"rate": 120}), flood("/target-age", manager, {"days": 10})
+
+
+def check_full_quarter(manager, orders_a_day, targets_a_day):
     fill_quarter(orders_a_day, targets_a_day)
-    assert len(json.loads(timed_get("/days/2025-12-31", token))["readings"]) == 4000
-    days = json.loads(timed_get("/trend?days=92&to=2025-12-31", token))["days"]
+    assert len(json.loads(timed_get("/days/2025-12-31", manager))["readings"]) == 4000
+
+    days = json.loads(timed_get("/trend?days=92&to=2025-12-31", manager))["days"]
     assert [index["ml_per_g"] for day in days for index in day["volume_indexes"]] == [120] * 93_000
     assert [day.get("target_days") for day in days] == [None] * 61 + list(range(1, 32))
     assert [day["week"]["days_read"]["mixed_liquor_solids"] for day in days] == [1, 2, 3, 4, 5, 6] + [7] * 86
-    lines = list(csv.DictReader(io.StringIO(timed_get("/sheets/2025-12", token))))
+
+    lines = list(csv.DictReader(io.StringIO(timed_get("/sheets/2025-12", manager))))
     assert len(lines) == 32 * (2000 + 1000) + 31 * (orders_a_day + targets_a_day + 2)
     assert all(line["value"] == "120" for line in lines if line["entry"] == "sludge_volume_index")
     assert sum("ordered for 12.00 hours" in line["note"] for line in lines) == 31 * orders_a_day
 
-    # The fullest day is closed to an operator, and the manager can still void on it.
-    operator = hire("oli", "operator", token)
-    sheet = call("GET", "/days/2025-12-31", token)
+
+def check_fullest_day_is_too_late(manager, operator):
+    """That day is closed to an operator, and the manager can still void on it."""
+    sheet = call("GET", "/days/2025-12-31", manager)
     voiding = (f"/readings/{json.loads(sheet)['readings'][-1]['id']}/void", {"reason": "x" * 200})
-    for path, body in [("/readings", {**reading, "taken_at": "2025-12-31T08:00:00Z"}), voiding]:
+    for path, body in [("/readings", {**READING, "taken_at": "2025-12-31T08:00:00Z"}), voiding]:
         status, text = send("POST", path, operator, body)
         assert (status, json.loads(text)["error"]) == (403, "too_late"), (path, status, text)
-    assert call("GET", "/days/2025-12-31", token) == sheet
-    call("POST", voiding[0], token, voiding[1])
+    assert call("GET", "/days/2025-12-31", manager) == sheet
+    call("POST", voiding[0], manager, voiding[1])
 
-    # An order reads the whole week for its suggested rate, and a crew that's adding to that week
-    # doesn't keep it from being saved.
+
+def check_orders_on_a_busy_week(manager, operator):
+    """An order reads the whole week for its suggested rate, and a crew that's adding to that week
+    doesn't keep it from being saved."""
     fill_this_week()
-    supervisor = hire("sue", "supervisor", token)
+    supervisor = hire("sue", "supervisor", manager)
     call("POST", "/target-age", supervisor, {"days": 10})
     assert json.loads(timed_get("/wasting-advice", operator))["advice"]["rate"] == 112.64
-    tablets = [hire(f"operator {n}", "operator", token) for n in range(6)]
+
+    tablets = [hire(f"operator {n}", "operator", manager) for n in range(6)]
     done = threading.Event()
     with concurrent.futures.ThreadPoolExecutor(len(tablets)) as crew:
         recording = [crew.submit(keep_recording, tablet, done) for tablet in tablets]
@@ -193,6 +165,23 @@ try:
             done.set()
     for tablet in recording:
         tablet.result()
-finally:
-    server.kill()
-    server.wait()
+
+
+def main():
+    check_bad_settings()
+    with server():
+        manager = sign_in("meg")
+        enter_readings_at_once(manager)
+
+    # That server was killed, and the session has to outlast that too.
+    with server():
+        check_readings_were_kept(manager)
+        orders_each, targets_each = check_limits(manager)
+        supervisors = 10
+        check_full_quarter(manager, supervisors * orders_each, supervisors * targets_each)
+        operator = hire("oli", "operator", manager)
+        check_fullest_day_is_too_late(manager, operator)
+        check_orders_on_a_busy_week(manager, operator)
+
+
+main()

@@ -1,20 +1,18 @@
 #!/usr/bin/env python3
-# Holds up requests between two copies of the built server and a real database. PROGRAM is the
-# server, PORT and the next are free ports, and DATABASE_URL is an empty database.
+# Holds up orders, targets and a reading between two copies of the built server and a real database.
 import concurrent.futures
-import http.client
 import json
-import os
 import queue
 import socket
-import subprocess
 import threading
 import time
 import urllib.parse
 from datetime import datetime
 
-DATABASE = urllib.parse.urlsplit(os.environ["DATABASE_URL"])
-PASSWORD = "floc and foam"
+from harness import DATABASE_URL, PORT, send, server, sign_in
+
+DATABASE = urllib.parse.urlsplit(DATABASE_URL)
+PORTS = [PORT, PORT + 1]
 
 # For each of these, the proxy sets the first event as it holds a message, and waits for the second.
 holds = queue.SimpleQueue()
@@ -35,42 +33,24 @@ def forward(source, to, may_hold):
 
 def run_proxy(listener):
     while True:
-        server, _ = listener.accept()
+        copy, _ = listener.accept()
         database = socket.create_connection((DATABASE.hostname, DATABASE.port))
-        for ends in [(server, database, True), (database, server, False)]:
+        for ends in [(copy, database, True), (database, copy, False)]:
             threading.Thread(target=forward, args=ends, daemon=True).start()
 
 
-def start(port, database_url):
-    settings = {
-        "PORT": str(port),
-        "DATABASE_URL": database_url,
-        "MANAGER_NAME": "meg",
-        "MANAGER_PASSWORD": PASSWORD,
-        "PLANT_TIME_ZONE": "UTC",
-        "SHIFTS": f"day={(time.gmtime().tm_hour + 12) % 24:02}:00",  # No order meets a shift change.
-    }
-    server = subprocess.Popen([os.environ["PROGRAM"]], env={**os.environ, **settings}, stdout=subprocess.PIPE)
-    assert server.stdout.readline().startswith(b"ready"), "the server didn't start"
-    return server
+def start_proxy():
+    """Returns the database's URL by way of the proxy."""
+    listener = socket.create_server(("127.0.0.1", 0))
+    threading.Thread(target=run_proxy, args=(listener,), daemon=True).start()
+    user, at, _ = DATABASE.netloc.rpartition("@")
+    return DATABASE._replace(netloc=f"{user}{at}127.0.0.1:{listener.getsockname()[1]}").geturl()
 
 
-def post(port, path, body, token=None):
+def post(path, token, body, port=PORT):
     """Returns the status and the reply. The body is sent a little after the headers, as a tablet's may be."""
-    text = json.dumps(body).encode()
-    connection = http.client.HTTPConnection("127.0.0.1", port, timeout=60)
-    connection.putrequest("POST", path)
-    connection.putheader("Content-Type", "application/json")
-    connection.putheader("Content-Length", len(text))
-    if token:
-        connection.putheader("Authorization", f"Bearer {token}")
-    connection.endheaders()
-    time.sleep(0.05)
-    connection.send(text)
-    response = connection.getresponse()
-    reply = json.load(response)
-    connection.close()
-    return response.status, reply
+    status, text = send("POST", path, token, body, port, body_delay=0.05)
+    return status, json.loads(text)
 
 
 def while_held(held, other):
@@ -86,32 +66,31 @@ def while_held(held, other):
         return first.result(), second
 
 
-listener = socket.create_server(("127.0.0.1", 0))
-threading.Thread(target=run_proxy, args=(listener,), daemon=True).start()
-user, at, _ = DATABASE.netloc.rpartition("@")
-proxied = DATABASE._replace(netloc=f"{user}{at}127.0.0.1:{listener.getsockname()[1]}").geturl()
-ports = [int(os.environ["PORT"]) + n for n in range(2)]
-copies = []
-try:
-    for port in ports:
-        copies.append(start(port, proxied))
-    token = post(ports[0], "/login", {"name": "meg", "password": PASSWORD})[1]["token"]
+def check_correction_stands(token, path, field):
+    for port in PORTS:
+        mistake, correction = while_held(
+            lambda: post(path, token, {field: 1}), lambda: post(path, token, {field: 10}, port)
+        )
+        assert (mistake[0], mistake[1].get("error"), correction[0]) == (409, "held_up", 201), (mistake, correction)
 
-    for path, field in [("/wasting-orders", "rate"), ("/target-age", "days")]:
-        for port in ports:
-            mistake, correction = while_held(
-                lambda: post(ports[0], path, {field: 1}, token), lambda: post(port, path, {field: 10}, token)
-            )
-            assert (mistake[0], mistake[1].get("error"), correction[0]) == (409, "held_up", 201), (mistake, correction)
+    alone, _ = while_held(lambda: post(path, token, {field: 12}), lambda: None)
+    assert alone[0] == 201, alone
 
-        alone, _ = while_held(lambda: post(ports[0], path, {field: 12}, token), lambda: None)
-        assert alone[0] == 201, alone
 
+def check_reading_dates_from_its_arrival(token):
     (_, reading), released_at = while_held(
-        lambda: post(ports[0], "/readings", {"measure": "waste_flow", "value": 100}, token), time.time
+        lambda: post("/readings", token, {"measure": "waste_flow", "value": 100}), time.time
     )
     assert datetime.fromisoformat(reading["recorded_at"].replace("Z", "+00:00")).timestamp() < released_at, reading
-finally:
-    for server in copies:
-        server.kill()
-        server.wait()
+
+
+def main():
+    proxied = start_proxy()
+    with server(PORTS[0], proxied), server(PORTS[1], proxied):
+        manager = sign_in("meg")
+        check_correction_stands(manager, "/wasting-orders", "rate")
+        check_correction_stands(manager, "/target-age", "days")
+        check_reading_dates_from_its_arrival(manager)
+
+
+main()
