@@ -25,7 +25,7 @@ None.
 - A late entry is filed by the schedule and the zone that the server has when it's entered. The CSV gives every time in the present zone, even for a closed month.
 
 ### Readings
-- A reading without a `taken_at` was taken now, less the `minutes` of a settled volume.
+- A reading without a `taken_at` was taken now, less the `minutes` of a settled volume. One whose time is too far ahead gets 400 on `taken_at`, whoever sends it.
 - A value has at most two decimal places, `minutes` is from 0 to 1,440, and a voiding's reason has 1 to 200 characters.
 - A day is full at 2,000 readings, counting those that are void. It then only takes them from people who have fewer than 200 on it.
 - A voided reading stays on the sheets with who voided it and why. Voiding can't be undone, so enter the reading again.
@@ -42,10 +42,17 @@ None.
 ### Orders and targets
 - Each supervisor can issue 200 orders a day, and set 200 targets besides. A bad field gets its 400 before `held_up`, which comes before `day_full`.
 - An order's time of issue, or a target's, is when it's worked out for saving, and not when it arrived. So a held-up batch's hours start then, and one that's held past midnight is filed under the new day.
+- An order that's issued just before a shift change and saved just after gets 201, and has already expired.
 - An order's `hours` are elapsed time, even on the nights when the clocks change. A null is refused, so that a batch's rate can't run for the whole shift by mistake.
-- An order notes a suggested rate of 0 even if that doesn't reach the target.
+- An order notes a suggested rate of 0 even if that doesn't reach the target. Its line on the month's sheet gives what it noted and its hours, and says if the shift changes before they're up.
 - The order that was saved last replaces the others, whatever their times of issue say. While a server's clock is behind that order's time of issue, it shows no order at all.
 - A new schedule or time zone leaves alone an order that has expired. The sheets show one that it cut short with its earlier expiry, and with the one that it was issued with, as `first_expires_at`. Even a start that fails can do that, and the supervisor then has to issue the order again.
+
+### When a request arrived
+- A request arrives when the whole of it is in, and that's the time of entry or voiding that the sheets show. The server can only tell once it turns to the request, which is later if that was queued or spent time in a proxy. So a request may count as later than it was, but never as earlier.
+- The server runs up to 512 requests at once, and the rest wait for up to 30 s.
+- A correction still replaces a mistake if the server's clock was set back between them. Orders or targets that reach different copies are compared on the database's clock. If two arrive closer together than the database takes to answer, the later may get `held_up`, and if that clock is changed just then, they may be taken in the wrong order.
+- Rule 13 goes by the server's clock. If that was set back before the start that ends an order, the crew may have been shown the order at what was then a later time.
 
 ### Accounts
 - A manager can only change the accounts of those below them. One who's added by the `MANAGER_` settings is above everyone who has an account by then, and any manager who's added through the API.
